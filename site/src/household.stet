@@ -1,0 +1,78 @@
+// The four people that the dog lives with, and how each of them walks.
+import random { Rng }
+import ./gait { Gait, Trait }
+import ./setting { Shoes }
+
+pub table Member | usual_shoes: Shoes {
+  gran           | :slippers
+  mother         | :heels
+  father         | :boots
+  child          | :sneakers
+}
+
+pub table Family | title: Str       | gran: Str  | mother: Str | father: Str | child: Str {
+  okafor         | "the Okafors"    | "Nana Bea" | "Ada"       | "Otis"      | "Pip"
+  lindqvist      | "the Lindqvists" | "Mormor"   | "Freja"     | "Nils"      | "Bo"
+  moreno         | "the Morenos"    | "Abuela"   | "Inés"      | "Teo"       | "Lulu"
+  tanaka         | "the Tanakas"    | "Obaachan" | "Emi"       | "Ren"       | "Kiko"
+}
+
+pub fn Family.name_of(self, member: Member) -> Str {
+  match member {
+    :gran => @gran
+    :mother => @mother
+    :father => @father
+    :child => @child
+  }
+}
+
+// Whose shoes these are, if they belong to the house at all.
+pub fn owner_of(shoes: Shoes) -> Member? {
+  claim every member: Member { (result == member) == (member.usual_shoes == shoes) }
+
+  Member.all.first_where(member => member.usual_shoes == shoes)
+}
+
+pub type Household { pub readonly family: Family, gaits: List<Gait> where it.size == 4 }
+  // Everyone has a pace, an unevenness, a heel-to-toe gap and a scuff of their own.
+  claim every later in 0..4 {
+    every earlier in 0..later { differ_throughout(@gaits[earlier], @gaits[later]) }
+  }
+
+fn differ_throughout(a: Gait, b: Gait) -> Bool {
+  Trait.all.all(quality => (a.get(quality) - b.get(quality)).abs() >= quality.notch)
+}
+
+// Deals out the four notches of each trait, one to each member.
+pub fn Household.new(family: Family, edit rng: Rng) -> Household {
+  claim result.family == family
+
+  pace = deal(:pace, edit rng)
+  unevenness = deal(:unevenness, edit rng)
+  roll = deal(:roll, edit rng)
+  scuff = deal(:scuff, edit rng)
+  gaits = List.filled_by(4, i => Gait {
+    pace: pace[i],
+    unevenness: unevenness[i],
+    roll: roll[i],
+    scuff: scuff[i],
+  })
+
+  Household { family, gaits }
+}
+
+fn deal(quality: Trait, edit rng: Rng) -> List<Int> {
+  claim result.size == 4
+  claim every value in result { quality.least <= value <= quality.most() }
+  claim every later in 0..4 {
+    every earlier in 0..later { (result[earlier] - result[later]).abs() >= quality.notch }
+  }
+
+  var notches: List<Int> = [0, 1, 2, 3]
+  rng.shuffle(edit notches)
+  notches.map(notch => quality.least + notch * quality.notch)
+}
+
+pub fn Household.gait_of(self, member: Member) -> Gait { @gaits[Int(member)] }
+
+pub fn Household.name_of(self, member: Member) -> Str { @family.name_of(member) }

@@ -1,0 +1,122 @@
+// The five evenings of the week, and who comes up the stairs on each.
+import random { Rng }
+import ./gait { Trait }
+import ./household { Household, Member, owner_of }
+import ./setting { Bag, Floor, Setting, Shoes }
+import ./stranger { Likeness, is_strange }
+import ./visit { Visit }
+
+pub const family_count = 8
+pub const stranger_count = 4
+pub const visit_count = family_count + stranger_count
+
+pub table Evening | day: Str    | title: Str {
+  monday          | "Monday"    | "A quiet night"
+  tuesday         | "Tuesday"   | "The great shoe muddle"
+  wednesday       | "Wednesday" | "The builders are in"
+  thursday        | "Thursday"  | "Shopping day"
+  friday          | "Friday"    | "The party"
+}
+
+pub fn Evening.next(self) -> Evening? { Evening.all.get(Int(self) + 1) }
+
+// Of the family's visits, `own` are in their own shoes, `borrowed` are in one another's, and the
+// rest are in new ones. Of the strangers, `disguised` wear shoes like the family's.
+data Plan { own: Int, borrowed: Int, disguised: Int, likeness: Likeness }
+
+table plan(evening: Evening) -> Plan {
+  :monday    => Plan { own: 5, borrowed: 3, disguised: 2, likeness: :distant }
+  :tuesday   => Plan { own: 2, borrowed: 4, disguised: 3, likeness: :distant }
+  :wednesday => Plan { own: 2, borrowed: 4, disguised: 3, likeness: :similar }
+  :thursday  => Plan { own: 2, borrowed: 4, disguised: 3, likeness: :close }
+  :friday    => Plan { own: 0, borrowed: 6, disguised: 4, likeness: :uncanny }
+}
+
+pub spec fn is_fair(visit: Visit, household: Household) -> Bool {
+  if visit.walker is :stranger(gait) { is_strange(gait, household) } else { true }
+}
+
+pub fn Evening.draw_visits(self, household: Household, edit rng: Rng) -> List<Visit> {
+  claim result.size == 12 and result.count(visit => visit.is_stranger()) == 4
+  claim every visit in result { is_fair(visit, household) }
+
+  family = @family_visits(edit rng)
+  strangers = @stranger_visits(household, edit rng)
+  prove family.count(visit => visit.is_stranger()) == 0
+  prove strangers.count(visit => visit.is_stranger()) == 4
+  var visits = family + strangers
+  prove visits.count(visit => visit.is_stranger()) == 4
+  rng.shuffle(edit visits)
+  visits
+}
+
+fn Evening.family_visits(self, edit rng: Rng) -> List<Visit> {
+  claim result.size == family_count and result.all(visit => not visit.is_stranger())
+
+  // Everyone comes at least once. The other turns are drawn freely, so counting doesn't name them.
+  var members = Member.all.map(member => member)
+  while members.size < family_count { members.push(pick(Member.all, edit rng)) }
+  rng.shuffle(edit members)
+
+  var visits = List<Visit>()
+  for turn in 0..family_count {
+    member = members[turn]
+    shoes = if turn < plan(self).own {
+      member.usual_shoes
+    } else if turn < plan(self).own + plan(self).borrowed {
+      anothers_shoes(member, edit rng)
+    } else {
+      new_shoes(edit rng)
+    }
+
+    visits.push(Visit { walker: :member(member), setting: @setting_for(shoes, edit rng) })
+  }
+
+  visits
+}
+
+fn Evening.stranger_visits(self, household: Household, edit rng: Rng) -> List<Visit> {
+  claim result.size == stranger_count and result.all(visit => visit.is_stranger())
+  claim every visit in result { is_fair(visit, household) }
+
+  // Each trait is one stranger's tell.
+  var tells = Trait.all.map(tell => tell)
+  rng.shuffle(edit tells)
+
+  var visits = List<Visit>()
+  for turn in 0..stranger_count {
+    model = pick(Member.all, edit rng)
+    gait = stranger.invent(household, model, tells[turn], plan(self).likeness, edit rng)
+
+    // A disguise is never the shoes of the member that the stranger walks most like. If it were, a
+    // near miss on the rhythm would be blamed on the shoes.
+    shoes = if turn < plan(self).disguised {
+      anothers_shoes(stranger.resemblance(gait, household).member, edit rng)
+    } else {
+      new_shoes(edit rng)
+    }
+
+    visits.push(Visit { walker: :stranger(gait), setting: @setting_for(shoes, edit rng) })
+  }
+
+  visits
+}
+
+// Floors and bags are drawn without knowing the walker, so they give nobody away.
+fn Evening.setting_for(self, shoes: Shoes, edit rng: Rng) -> Setting {
+  floor = if self is :monday | :tuesday { Floor.wood } else { pick(Floor.all, edit rng) }
+  bag = if self is :thursday | :friday { pick(Bag.all, edit rng) } else { Bag.nothing }
+  Setting { shoes, floor, bag }
+}
+
+fn anothers_shoes(member: Member, edit rng: Rng) -> Shoes {
+  pick(Member.all.filter(other => other != member), edit rng).usual_shoes
+}
+
+fn new_shoes(edit rng: Rng) -> Shoes {
+  pick(Shoes.all.filter(shoes => owner_of(shoes) is none), edit rng)
+}
+
+fn pick<T: Copy>(choices: [T], edit rng: Rng) -> T {
+  rng.choice(choices) else panic("there's always something to choose")
+}

@@ -1,5 +1,17 @@
+import random
+import ./household { Household }
 import ./picture/dog { Dog }
 import ./picture/house { Room, Stairwell }
+import ./picture/person { Person }
+import ./setting { Setting }
+import ./visit { Visit }
+
+fn first_household() -> Household {
+  var rng = random.new(Random.bytes(8).load_le64(0))
+  Household(:okafor, edit rng)
+}
+
+var home = first_household()
 
 view Page() {
   <div class="app dark">
@@ -11,7 +23,13 @@ view Page() {
         role="img"
         aria-label="An old dog lies behind a closed door."
       >
-        <Stairwell floor={:wood} is_lit={true}></Stairwell>
+        <Stairwell floor={:wood} is_lit={true}>
+          <Person
+            visit={Visit { walker: :member(:gran), setting: Setting { shoes: :slippers } }}
+            household={@home}
+            time={3000.0}
+          />
+        </Stairwell>
         <Room is_hall_lit={true} is_open={false}/>
         <Dog mood={:dozing}/>
       </svg>

@@ -56,7 +56,7 @@ text { font: italic 700 44px var(--font-heading); fill: #ffe2a8; opacity: 0 }
 }
 
 [data-mood="proud"] {
-  .head { transform: translate(0, -24px) rotate(16deg) }
+  .head { transform: translate(4px, -14px) rotate(18deg) }
   .brow { transform: rotate(-18deg) }
   .tail { transform: rotate(-48deg) }
   .woof { opacity: 1 }
@@ -68,7 +68,7 @@ text { font: italic 700 44px var(--font-heading); fill: #ffe2a8; opacity: 0 }
 }
 
 [data-mood="startled"] {
-  .head { transform: translate(16px, -22px) rotate(8deg); transition-duration: .15s }
+  .head { transform: translate(16px, -14px) rotate(8deg); transition-duration: .15s }
   .ear { transform: rotate(-62deg); transition-duration: .15s }
   .brow { transform: translate(0, -5px) rotate(14deg) }
   .alarm { opacity: 1 }

@@ -30,7 +30,7 @@ pub view Dog(mood: Mood) {
     <path class="gray-fur" d="M -70 -19 h -15 a 11 11 0 0 0 0 22 h 15 q 6 -11 0 -22 Z"/>
     <path class="crease" d="M -88 -6 v 8 M -79 -6 v 8 M 93 -6 v 7 M 101 -6 v 7"/>
     <Head/>
-    <text class="woof" x="-150" y="-165">"WOOF!"</text>
+    <text class="woof" x="-100" y="-168">"WOOF!"</text>
     <text class="query" x="-40" y="-140">"?"</text>
     <text class="alarm" x="-30" y="-150">"!"</text>
     <text class="snore" x="-20" y="-110">"z z z"</text>

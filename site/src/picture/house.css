@@ -45,7 +45,7 @@
 .doorway { fill: #14121f; transition: fill .35s }
 .lit .doorway { fill: #ffdf9a }
 .door { transform-origin: 592px 240px; transition: transform .6s ease }
-.open .door { transform: scale(.25, .84) }
+.open .door { transform: scale(.25, .78) }
 .door-leaf { fill: #4d4a7e }
 .door-panel { stroke: #3c3968; stroke-width: 3 }
 .door-frame { stroke: #615e96; stroke-width: 6 }

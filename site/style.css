@@ -36,3 +36,36 @@ p { margin: 0 }
 
 .masthead { margin-bottom: 16px }
 .scene { display: block; width: 100%; border-radius: 16px }
+
+.layout { display: grid; grid-template-columns: minmax(0, 1fr) 420px; gap: 20px; align-items: start }
+.theater { display: grid; gap: 12px }
+
+.panel {
+  display: grid;
+  gap: 16px;
+  padding: 20px;
+  border-radius: 16px;
+  background: var(--panel);
+}
+
+.panel hgroup { display: grid; gap: 6px }
+.panel hgroup p, .note { color: var(--dim) }
+
+/* A large button with a picture in it. */
+.tile {
+  border: 1.5px solid var(--line);
+  border-radius: 12px;
+  background: var(--raised);
+  color: var(--cream);
+  cursor: pointer;
+  transition: background .15s, border-color .15s;
+}
+
+.tile:hover { background: var(--line) }
+
+@media (max-width: 920px) {
+  .app { padding: 12px 12px 24px }
+  .layout { grid-template-columns: minmax(0, 1fr); gap: 12px }
+  .panel { padding: 14px; gap: 12px }
+  h1, h2 { font-size: 1.35rem }
+}

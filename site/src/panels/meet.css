@@ -1,0 +1,8 @@
+.members { display: grid; gap: 8px }
+.member { display: flex; align-items: center; gap: 12px; padding: 7px 14px 7px 8px; text-align: start }
+.member > :global(svg:last-child) { color: var(--lamp) }
+.current { border-color: var(--lamp) }
+.about { display: grid; flex: 1; min-width: 0 }
+.about strong { display: flex; align-items: baseline; gap: 8px; font: 700 1.15rem var(--font-heading) }
+.about :global(.shoe-icon) { margin: -10px 0 -2px }
+.about small { color: var(--dim) }

@@ -1,0 +1,45 @@
+// Meeting the family: each of them climbs the stairs with the light on.
+import icons { Icon }
+import ../household { Household, Member }
+import ../picture/person { Portrait, ShoeIcon }
+import ../setting { Setting }
+import ../stage { Show }
+import ../visit { Visit }
+import ../words
+
+pub view Meet(household: Household) {
+  fn call(member: Member) {
+    setting = Setting { shoes: member.usual_shoes }
+    stage.play(Show { visit: Visit { walker: :member(member), setting }, household })
+  }
+
+  <section class="panel">
+    <hgroup>
+      <h2>"Meet {household.family.title}"</h2>
+      <p>
+        "You're an old dog behind a closed door, and you know people by their feet. Turn your sound on, and listen to each of them climb the stairs."
+      </p>
+    </hgroup>
+    <div class="members">
+      for member in Member.all {
+        <MemberButton household={household} member={member} on.call={call(member)}/>
+      }
+    </div>
+  </section>
+}
+
+view MemberButton(household: Household, member: Member, on.call) {
+  <button
+    class="plain tile member"
+    class.current={stage.show?.visit.walker == :member(member)}
+    aria-label="Listen to {household.name_of(member)}"
+    on.click={on.call()}
+  >
+    <Portrait walker={:member(member)} family={household.family}/>
+    <span class="about">
+      <strong>{household.name_of(member)} <ShoeIcon shoes={member.usual_shoes}/></strong>
+      <small>{words.describe(household.gait_of(member))}</small>
+    </span>
+    <Icon name={icons.play}/>
+  </button>
+}

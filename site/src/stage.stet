@@ -1,0 +1,36 @@
+// What's happening on the stairs right now, in sound and in the picture.
+import ./household { Household }
+import ./sound/footsteps { walk_length }
+import ./sound/speaker { Speaker }
+import ./sound/track { Track }
+import ./visit { Visit }
+
+pub data Show { visit: Visit, household: Household, is_lit: Bool = true }
+
+pub var show: Show? = none
+
+// How many milliseconds of the show have been played.
+pub var time = 0.0
+
+pub var has_no_sound = false
+
+pub live is_walking = walk.running
+
+pub fn play(take next: Show) {
+  gait = next.visit.walker.gait(next.household)
+  track = footsteps.render(gait, next.visit.setting)
+  @show = next
+  @time = 0.0
+  sound(track)
+  walk(F64(walk_length(gait)))
+}
+
+fn sound(track: Track) { @has_no_sound = not Speaker.play(track.samples) }
+
+// The sound goes on in a hidden tab, which gets no frames, so the picture catches up with it.
+action walk(length: F64) {
+  restart if running
+
+  start = await Window.next_frame()
+  while @time < length { @time = min(await Window.next_frame() - start, length) }
+}

@@ -1,6 +1,7 @@
 import random
 import ./household { Household }
 import ./panels/meet { Meet }
+import ./panels/sound_strip { SoundStrip }
 import ./picture/scene { Scene }
 import ./sound/speaker { BrowserSpeaker, Speaker }
 import ./stage
@@ -20,6 +21,7 @@ view Page() {
     <main class="layout">
       <div class="theater">
         <Scene/>
+        <SoundStrip/>
         if stage.has_no_sound {
           <p class="alert warning" role="alert">"This browser can't play sound."</p>
         }

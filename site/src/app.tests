@@ -1,15 +1,43 @@
-import test_tabs { css, open_tab, wait, role }
-import ./helpers { FakeSpeaker }
+import test_tabs { css, open_tab, role, wait }
+import ./helpers { FakeSpeaker, drawn_gait, mood, who_shows }
+import ./setting { Setting }
+import ./sound/footsteps
+import ./words
 
 test "the dog dozes until someone is called, and then listens to them"
     with test_tabs, Speaker = FakeSpeaker {} {
   tab = open_tab("/")
-  expect tab.attribute(css(".dog"), "data-mood") == "dozing"
-  expect Speaker.heard.is_empty()
+  expect mood(tab) == "dozing" and who_shows(tab) == "nobody" and Speaker.heard.is_empty()
   tab.click("Listen to Otis")
-  expect tab.attribute(css(".dog"), "data-mood") == "listening"
-  expect tab.attribute(css(".scene .person"), "data-role") == "father"
-  expect Speaker.heard.size > 32000 * 5
+  expect mood(tab) == "listening" and who_shows(tab) == "father"
+
+  // The sound, the drawing and the words are all of the same walk.
+  gait = drawn_gait(tab, ".trace")
+  expect Speaker.heard == footsteps.render(gait, Setting { shoes: :boots }).samples
+  expect tab.texts(css(".member small"))[2] == words.describe(gait)
+}
+
+test "other shoes, another floor and a bag change the noise and leave the rhythm"
+    with test_tabs, Speaker = FakeSpeaker {} {
+  tab = open_tab("/")
+  tab.click("Listen to Ada")
+  gait = drawn_gait(tab, ".trace")
+  wave = tab.attribute(css(".wave"), "d")
+  for choice in ["Clogs", "Stone", "Bottles"] { tab.click(choice) }
+  expect tab.is_visible("Clogs on stone, with a bag of bottles")
+  expect drawn_gait(tab, ".trace") == gait and tab.attribute(css(".wave"), "d") != wave
+  setting = Setting { shoes: :clogs, floor: :stone, bag: :bottles }
+  expect Speaker.heard == footsteps.render(gait, setting).samples
+
+  tab.click("Own")
+  expect tab.is_visible("Heels on stone, with a bag of bottles")
+}
+
+test "a browser that has no sound says so"
+    with test_tabs, Speaker = FakeSpeaker { is_broken: true } {
+  tab = open_tab("/")
+  tab.click("Listen to Pip")
+  expect tab.has_text(role(:alert), "This browser can't play sound.")
 }
 
 test "the real speaker plays one walk over another without trouble" with test_tabs {

@@ -1,5 +1,6 @@
 // What's happening on the stairs right now, in sound and in the picture.
 import ./household { Household }
+import ./picture/trace
 import ./sound/footsteps { walk_length }
 import ./sound/speaker { Speaker }
 import ./sound/track { Track }
@@ -12,6 +13,9 @@ pub var show: Show? = none
 // How many milliseconds of the show have been played.
 pub var time = 0.0
 
+// The show's sound, as a path to draw.
+pub var wave = ""
+
 pub var has_no_sound = false
 
 pub live is_walking = walk.running
@@ -21,6 +25,7 @@ pub fn play(take next: Show) {
   track = footsteps.render(gait, next.visit.setting)
   @show = next
   @time = 0.0
+  @wave = trace.wave_path(track)
   sound(track)
   walk(F64(walk_length(gait)))
 }

@@ -2,14 +2,18 @@
 import icons { Icon }
 import ../household { Household, Member }
 import ../picture/person { Portrait, ShoeIcon }
-import ../setting { Setting }
 import ../stage { Show }
 import ../visit { Visit }
 import ../words
+import ./wardrobe { Choice, Wardrobe }
 
 pub view Meet(household: Household) {
+  var choice = Choice {}
+  var last_called = Member.gran
+
   fn call(member: Member) {
-    setting = Setting { shoes: member.usual_shoes }
+    @last_called = member
+    setting = @choice.setting_for(member)
     stage.play(Show { visit: Visit { walker: :member(member), setting }, household })
   }
 
@@ -25,6 +29,13 @@ pub view Meet(household: Household) {
         <MemberButton household={household} member={member} on.call={call(member)}/>
       }
     </div>
+    <Wardrobe
+      choice={@choice}
+      on.choose={
+        @choice = value
+        call(@last_called)
+      }
+    />
   </section>
 }
 

@@ -1,4 +1,5 @@
 // A test block: one evening's visits, and the answers that the dog has given so far.
+import json { Json }
 import random { Rng }
 import ./evening { Evening, is_fair }
 import ./household { Household, Member }
@@ -13,6 +14,8 @@ pub type Block {
   claim @visits.size == 12 and @visits.count(visit => visit.is_stranger()) == 4
   claim every visit in @visits { is_fair(visit, @household) }
   claim @answers.size <= @visits.size
+
+pub Block is Json
 
 pub fn Block.new(household: Household, evening: Evening, edit rng: Rng) -> Block {
   claim result.household == household and result.evening == evening and result.answers.is_empty()

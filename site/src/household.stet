@@ -1,4 +1,5 @@
 // The four people that the dog lives with, and how each of them walks.
+import json { Json }
 import random { Rng }
 import ./gait { Gait, Trait }
 import ./setting { Shoes }
@@ -38,6 +39,8 @@ pub type Household { pub readonly family: Family, gaits: List<Gait> where it.siz
   claim every later in 0..4 {
     every earlier in 0..later { differ_throughout(@gaits[earlier], @gaits[later]) }
   }
+
+pub Household is Json
 
 fn differ_throughout(a: Gait, b: Gait) -> Bool {
   Trait.all.all(quality => (a.get(quality) - b.get(quality)).abs() >= quality.notch)

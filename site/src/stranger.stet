@@ -6,7 +6,7 @@ import ./household { Household, Member }
 
 // The brief's rule, with its minimum amounts written out apart from the code that keeps it.
 pub spec fn is_strange(gait: Gait, household: Household) -> Bool {
-  every member: Member { can_be_told_apart(gait, household.gait_of(member)) }
+  every member in Member.all { can_be_told_apart(gait, household.gait_of(member)) }
 }
 
 spec fn can_be_told_apart(a: Gait, b: Gait) -> Bool {

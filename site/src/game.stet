@@ -1,0 +1,47 @@
+// All that's saved: the household, who has been met, and the latest block of each evening.
+import json { Json }
+import random
+import ./block { Block }
+import ./evening { Evening }
+import ./household { Family, Household, Member }
+import ./visit { Answer }
+
+pub type Game {
+  pub readonly household: Household,
+  pub readonly met: Set<Member>,
+  blocks: Map<Evening, Block>,
+}
+  // A block's strangers are strangers to the family that the dog lives with now.
+  claim every evening, block in @blocks {
+    block.household == @household and block.evening == evening
+  }
+
+pub Game is Json
+
+pub fn Game.new(family: Family, seed: u64) -> Game {
+  var rng = random.new(seed)
+  Game { household: Household(family, edit rng), met: Set(), blocks: Map() }
+}
+
+pub fn Game.meet(edit self, member: Member) { @met.add(member) }
+
+pub fn Game.has_met_everyone(self) -> Bool { Member.all.all(member => @met.has(member)) }
+
+pub fn Game.block(self, evening: Evening) -> read Block? { @blocks.get(evening) }
+
+// Draws new visits for the evening, in place of any that it had. It does nothing until the whole
+// family has been met.
+pub fn Game.begin(edit self, evening: Evening, seed: u64) {
+  if not @has_met_everyone() { return }
+  var rng = random.new(seed)
+  @blocks[evening] = Block(@household, evening, edit rng)
+}
+
+// Returns false if that visit isn't the one that's waiting.
+pub fn Game.answer(edit self, evening: Evening, position: Int, answer: Answer) -> Bool {
+  if edit @blocks.get(evening) is some(block) { block.answer(position, answer) } else { false }
+}
+
+pub fn Game.first_unfinished(self) -> Evening? {
+  Evening.all.first_where(evening => not (@block(evening)?.is_finished() else false))
+}

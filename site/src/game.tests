@@ -1,0 +1,49 @@
+import ./gait { Gait }
+
+fn game_under_way() -> Game {
+  var game = Game(:moreno, 7)
+  for member in Member.all { game.meet(member) }
+  game.begin(:monday, 1)
+  expect game.answer(:monday, 0, :bark)
+  game
+}
+
+test "no evening begins until the whole family has been met" {
+  var game = Game(:okafor, 1)
+  for member in [Member.gran, :gran, :mother, :father] { game.meet(member) }
+  game.begin(:monday, 1)
+  expect game.block(:monday) is none and not game.answer(:monday, 0, :bark)
+  game.meet(:child)
+  game.begin(:monday, 1)
+  expect game.answer(:monday, 0, :bark)
+}
+
+test "a saved game reads back the same" {
+  expect json.try_decode<Game>(json.encode(game_under_way())) == game_under_way()
+}
+
+fn as_saved(gait: Gait) -> Text {
+  Text(
+    json.fill(
+      `{"pace":?,"unevenness":?,"roll":?,"scuff":?}`,
+      gait.pace,
+      gait.unevenness,
+      gait.roll,
+      gait.scuff,
+    )
+  )
+}
+
+test "a saved game that breaks a rule isn't read" {
+  game = game_under_way()
+  visits = (game.block(:monday) else panic("Monday has begun")).visits
+  visit = visits.first_where(it => it.is_stranger()) else panic("there are four")
+  stranger = as_saved(visit.walker.gait(game.household))
+  saved = json.encode(game)
+
+  // One stranger is given Abuela's walk, and then is swapped for Abuela herself.
+  same_walk = saved.replace(stranger, as_saved(game.household.gait_of(:gran)))
+  expect json.try_decode<Game>(same_walk) is none
+  too_few = saved.replace("\"stranger\":{stranger}", `"member":"gran"`)
+  expect json.try_decode<Game>(too_few) is none
+}

@@ -5,6 +5,7 @@
 /* It's always night in this house, so the page has one set of colors. */
 :root {
   --font-heading: "Iowan Old Style", "Palatino Linotype", Palatino, Georgia, "Liberation Serif", serif;
+  --font-size: 15px;
   --radius: 10px;
   --night: #14121f;
   --panel: #1f1c30;
@@ -34,14 +35,24 @@ h2 { font-size: 1.65rem }
 h3 { font-size: 1.15rem }
 p { margin: 0 }
 
-.masthead { margin-bottom: 16px }
-.scene { display: block; width: 100%; border-radius: 16px }
+.masthead {
+  display: flex;
+  flex-wrap: wrap;
+  align-items: center;
+  justify-content: space-between;
+  gap: 4px 20px;
+  margin-bottom: 14px;
+}
 
-.layout { display: grid; grid-template-columns: minmax(0, 1fr) 420px; gap: 20px; align-items: start }
-.theater { display: grid; gap: 12px }
+[role="tablist"] { width: 420px; max-width: 100%; margin: 0; gap: 0; justify-content: space-between }
+[role="tabpanel"] { padding: 0 }
+
+.layout { display: grid; grid-template-columns: minmax(0, 1fr) 420px; gap: 20px }
+.theater { display: grid; align-content: start; gap: 12px }
 
 .panel {
   display: grid;
+  align-content: start;
   gap: 16px;
   padding: 20px;
   border-radius: 16px;
@@ -50,6 +61,9 @@ p { margin: 0 }
 
 .panel hgroup { display: grid; gap: 6px }
 .panel hgroup p, .note { color: var(--dim) }
+
+.panel hgroup .eyebrow { color: var(--lamp); font-size: .78rem; letter-spacing: .12em; text-transform: uppercase }
+.large { min-height: 46px; font-size: 1rem; font-weight: 600 }
 
 /* A large button with a picture in it. */
 .tile {

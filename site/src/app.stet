@@ -1,32 +1,55 @@
-import random
-import ./household { Household }
+// Footsteps on the Stairs: the page's frame, and which panel is beside the scene.
+import widgets/tabs
+import ./evening { Evening }
 import ./panels/meet { Meet }
 import ./panels/sound_strip { SoundStrip }
+import ./panels/tonight { Tonight }
 import ./picture/scene { Scene }
+import ./session { Screen }
 import ./sound/speaker { BrowserSpeaker, Speaker }
-import ./stage
 
 with Speaker = BrowserSpeaker {}
 
-fn first_household() -> Household {
-  var rng = random.new(Random.bytes(8).load_le64(0))
-  Household(:okafor, edit rng)
-}
-
-var home = first_household()
-
 view Page() {
   <div class="app dark">
-    <header class="masthead"><h1>"Footsteps on the Stairs"</h1></header>
-    <main class="layout">
-      <div class="theater">
-        <Scene/>
-        <SoundStrip/>
-        if stage.has_no_sound {
-          <p class="alert warning" role="alert">"This browser can't play sound."</p>
+    <header class="masthead"><h1>"Footsteps on the Stairs"</h1><ScreenTabs/></header>
+    <main>
+      <tabs.Panel id="screens" class="layout">
+        <div class="theater">
+          <Scene/>
+          <SoundStrip/>
+        </div>
+        match session.screen {
+          :meet => <Meet household={session.progress.household}/>
+          :evening(evening) => <Tonight evening={evening}/>
         }
-      </div>
-      <Meet household={@home}/>
+      </tabs.Panel>
     </main>
   </div>
+}
+
+view ScreenTabs() {
+  live screens = [Screen.meet] + Evening.all.map(evening => Screen.evening(evening))
+
+  // Every tab but the first is shut until the whole family has been met.
+  live shut = List.filled_by(
+    if session.progress.has_met_everyone() { 0 } else { @screens.size - 1 },
+    i => i + 1,
+  )
+
+  <tabs.Tabs
+    id="screens"
+    aria-label="The week"
+    items={@screens}
+    selected={session.screen}
+    disabled={@shut}
+    on.select={session.open(value)}
+  >
+    view label(screen) {
+      match screen {
+        :meet => "Family"
+        :evening(evening) => "{evening.day.first_bytes(3)}"
+      }
+    }
+  </tabs.Tabs>
 }

@@ -1,7 +1,11 @@
-// What the page tests share: a speaker that they can listen to, and ways to read the drawings.
-import test_tabs { BrowserTab, css }
+// What the page tests share: a speaker to listen to, and ways to play and to read the drawings.
+import json
+import test_tabs { BrowserTab, css, open_tab, wait }
+import ./evening { Evening }
 import ./gait { Gait }
+import ./game { Game }
 import ./sound/speaker { Speaker }
+import ./visit { Answer, Visit }
 
 pub data FakeSpeaker { heard: List<F32> = [], is_broken: Bool = false }
 
@@ -36,3 +40,41 @@ pub fn who_shows(tab: BrowserTab) -> Text {
   if tab.count(css(".scene .person")) == 0 { return "nobody" }
   tab.attribute(css(".scene .person"), "data-role") else ""
 }
+
+pub fn saved_game(tab: BrowserTab) -> Game {
+  json.try_decode<Game>(tab.stored(:local, "footsteps") else "") else panic("no game is saved")
+}
+
+pub fn visits_on(tab: BrowserTab, evening: Evening) -> List<Visit> {
+  saved_game(tab).block(evening)?.visits else panic("{evening.day} hasn't begun")
+}
+
+pub fn meet_everyone() -> BrowserTab {
+  tab = open_tab("/")
+  tab.set_frame_rate(4)
+  for name in ["Nana Bea", "Ada", "Otis", "Pip"] { tab.click("Listen to {name}") }
+  tab
+}
+
+pub fn begin(tab: BrowserTab, evening: Evening) -> List<Visit> {
+  tab.click(evening.day.first_bytes(3))
+  tab.click("Prick up your ears")
+  visits_on(tab, evening)
+}
+
+pub table button_for(answer: Answer) -> Str {
+  :name(:gran)   => "Nana Bea"
+  :name(:mother) => "Ada"
+  :name(:father) => "Otis"
+  :name(:child)  => "Pip"
+  :bark          => "Bark at a stranger"
+}
+
+// Listens for a moment and answers, and then looks at the outcome for a moment.
+pub fn give(tab: BrowserTab, answer: Answer) {
+  wait(500ms)
+  tab.click(button_for(answer))
+  wait(500ms)
+}
+
+pub fn go_on(tab: BrowserTab) { tab.click(css(".panel .primary")) }

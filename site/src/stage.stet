@@ -1,6 +1,8 @@
 // What's happening on the stairs right now, in sound and in the picture.
+import ./block { Reaction }
 import ./household { Household }
 import ./picture/trace
+import ./sound/dog_sounds
 import ./sound/footsteps { walk_length }
 import ./sound/speaker { Speaker }
 import ./sound/track { Track }
@@ -16,18 +18,35 @@ pub var time = 0.0
 // The show's sound, as a path to draw.
 pub var wave = ""
 
+pub var reaction: Reaction? = none
 pub var has_no_sound = false
-
-pub live is_walking = walk.running
 
 pub fn play(take next: Show) {
   gait = next.visit.walker.gait(next.household)
   track = footsteps.render(gait, next.visit.setting)
   @show = next
   @time = 0.0
+  @reaction = none
   @wave = trace.wave_path(track)
   sound(track)
   walk(F64(walk_length(gait)))
+}
+
+// Turns the light on, with the walker already at the door.
+pub fn light_up(felt: Reaction) {
+  shown = @show else return
+  walk.stop()
+  @time = F64(walk_length(shown.visit.walker.gait(shown.household)))
+  @show = Show { ..shown, is_lit: true }
+  @reaction = felt
+  sound(dog_sounds.render(felt))
+}
+
+pub fn clear() {
+  walk.stop()
+  Speaker.hush()
+  @show = none
+  @reaction = none
 }
 
 fn sound(track: Track) { @has_no_sound = not Speaker.play(track.samples) }

@@ -1,5 +1,10 @@
-// Walks, put into words.
+// Walks and visits, put into words.
+import ./block { Attempt }
+import ./evening { Evening }
 import ./gait { Gait, Trait }
+import ./household { Household, owner_of }
+import ./stranger
+import ./visit { Answer, Visit }
 
 table words_for(quality: Trait) -> [Str; 4] {
   :pace       => ["quick", "brisk", "unhurried", "slow"]
@@ -16,6 +21,55 @@ pub fn describe(gait: Gait) -> Text {
       Text(words_for(quality)[notches])
     })
     .join(", ")
+}
+
+pub table introduce(evening: Evening) -> Str {
+  :monday    => "The landing light is off. Most of the family are in their own shoes, but not all of them, and the strangers walk quite differently."
+  :tuesday   => "The shoe rack has fallen over, and everyone has put on the first pair they found. Trust the rhythm."
+  :wednesday => "The stairs are wood one minute, and carpet or stone the next. The strangers walk a little more like family."
+  :thursday  => "Paper rustles and bottles clink. Each stranger walks just like one of the family, except for one thing."
+  :friday    => "Nobody is in their own shoes, and each stranger is wrong in only one way, which may be slight."
+}
+
+pub fn name_in(answer: Answer, household: Household) -> Str {
+  if answer is :name(member) { household.name_of(member) } else { "A stranger" }
+}
+
+pub fn outcome(attempt: Attempt, household: Household) -> Text {
+  walker = name_in(attempt.visit.right_answer(), household)
+  named = name_in(attempt.answer, household)
+  match attempt.reaction() {
+    :thump => "Thump, thump! It's {walker}."
+    :puzzled => "That was {walker}, not {named}."
+    :sheepish => "Oh dear. You barked at {walker}."
+    :proud => "Good dog! That was a stranger."
+    :startled => "That was a stranger, not {named}!"
+  }
+}
+
+// Says whose shoes they were, as in "Otis's boots" or "boots like Otis's".
+pub fn footwear(visit: Visit, household: Household) -> Text {
+  shoes = visit.setting.shoes.name
+  owner = owner_of(visit.setting.shoes) else return "unfamiliar {shoes}"
+  if visit.walker == :member(owner) { return "the usual {shoes}" }
+  whose = "{household.name_of(owner)}'s"
+  if visit.is_stranger() { "{shoes} like {whose}" } else { "{whose} {shoes}" }
+}
+
+pub fn giveaway(gait: Gait, household: Household) -> Text {
+  like = stranger.resemblance(gait, household)
+  "They walk most like {household.name_of(like.member)}, but {contrast(like.tell, like.is_more)}."
+}
+
+table contrast(quality: Trait, is_more: Bool) -> Str {
+  :pace       | true  => "slower"
+  :pace       | false => "quicker"
+  :unevenness | true  => "more unevenly"
+  :unevenness | false => "more evenly"
+  :roll       | true  => "with a longer gap from heel to toe"
+  :roll       | false => "with a shorter gap from heel to toe"
+  :scuff      | true  => "with more of a scuff"
+  :scuff      | false => "with less of a scuff"
 }
 
 expect describe(Gait { pace: 830, unevenness: 0, roll: 85, scuff: 130 })

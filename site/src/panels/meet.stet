@@ -2,8 +2,8 @@
 import icons { Icon }
 import ../household { Household, Member }
 import ../picture/person { Portrait, ShoeIcon }
-import ../stage { Show }
-import ../visit { Visit }
+import ../session
+import ../stage
 import ../words
 import ./wardrobe { Choice, Wardrobe }
 
@@ -13,8 +13,7 @@ pub view Meet(household: Household) {
 
   fn call(member: Member) {
     @last_called = member
-    setting = @choice.setting_for(member)
-    stage.play(Show { visit: Visit { walker: :member(member), setting }, household })
+    session.meet(member, @choice.setting_for(member))
   }
 
   <section class="panel">
@@ -36,7 +35,20 @@ pub view Meet(household: Household) {
         call(@last_called)
       }
     />
+    <WayOn/>
   </section>
+}
+
+view WayOn() {
+  live evening = session.progress.first_unfinished() else :friday
+
+  if session.progress.has_met_everyone() {
+    <button class="primary large" on.click={session.open(:evening(@evening))}>
+      "On to {@evening.day} evening"
+    </button>
+  } else {
+    <button class="large" disabled>"You've met {session.progress.met.size} of 4"</button>
+  }
 }
 
 view MemberButton(household: Household, member: Member, on.call) {
@@ -51,6 +63,7 @@ view MemberButton(household: Household, member: Member, on.call) {
       <strong>{household.name_of(member)} <ShoeIcon shoes={member.usual_shoes}/></strong>
       <small>{words.describe(household.gait_of(member))}</small>
     </span>
+    if not session.progress.met.has(member) { <span class="badge">"Not met"</span> }
     <Icon name={icons.play}/>
   </button>
 }

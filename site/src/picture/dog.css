@@ -12,6 +12,7 @@
 .lid { stroke: #2b1b17; stroke-width: 3; opacity: 0 }
 .brow { stroke: #eadfce; stroke-width: 4.5; transform-origin: -43px -97px }
 .jaw { fill: #d5c7b2; transform-origin: -38px -50px }
+.tongue { fill: #e8798a; opacity: 0 }
 .ear { fill: #7f4b26; transform-origin: -12px -104px }
 .tail { stroke: #a96d38; stroke-width: 17; transform-origin: 182px -36px }
 .head { transform-origin: 8px -52px }
@@ -39,6 +40,7 @@ text { font: italic 700 44px var(--font-heading); fill: #ffe2a8; opacity: 0 }
 [data-mood="thump"] {
   .head { transform: translate(0, -12px) rotate(14deg) }
   .jaw { transform: rotate(-13deg) }
+  .tongue { opacity: 1 }
   .tail { animation: thump .32s ease-in 5 }
   .thuds { animation: flash .32s .3s 5 }
 }

@@ -42,6 +42,7 @@ view Head() {
   <g class="head">
     <path class="collar" d="M 18 -88 C 30 -68 22 -46 2 -36"/>
     <circle class="tag" cx="2" cy="-29" r="6"/>
+    <path class="tongue" d="M -56 -50 L -92 -46 C -108 -40 -100 -20 -88 -26 Z"/>
     <path class="jaw" d="M -40 -58 L -96 -52 C -96 -40 -70 -36 -36 -38 Z"/>
     <ellipse class="fur" cx="-24" cy="-74" rx="43" ry="38"/>
     <path

@@ -19,7 +19,7 @@
 [data-floor="carpet"] .treads { stroke: #b2404f; stroke-width: 11 }
 [data-floor="stone"] .treads { stroke: #aab0b8 }
 
-.darkness { fill: #0b0b1e; opacity: .9; transition: opacity .35s }
+.darkness { fill: #070b30; opacity: .87; transition: opacity .35s }
 .glow { opacity: 0; transition: opacity .35s }
 .lit .darkness { opacity: 0 }
 .lit .glow { opacity: 1 }

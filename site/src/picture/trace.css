@@ -1,4 +1,5 @@
 .trace { display: block; width: 100%; height: 100px }
+.signature { display: block; width: 100%; height: 26px; border-bottom: 1px solid var(--line) }
 .wave { fill: #8f8ac4 }
 .future { fill: var(--panel) }
 .scuff { color: #c98bb9 }

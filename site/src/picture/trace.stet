@@ -34,6 +34,13 @@ pub view Trace(gait: Gait, wave: Str, time: F64) {
   </svg>
 }
 
+// Three steps of a walk, at the same scale for everyone, so that two walks can be compared.
+pub view Signature(gait: Gait) {
+  <svg class="signature" viewBox="280 -30 2100 30" preserveAspectRatio="none" aria-hidden="true">
+    <g><Marks gait={gait} steps={3}/></g>
+  </svg>
+}
+
 // A tall bar for each heel, a short one for its toe, and a low strip for its scuff.
 view Marks(gait: Gait, steps: Int) {
   for step in 0..steps {

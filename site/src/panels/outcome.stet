@@ -1,0 +1,65 @@
+// What the light shows once a visit has been answered.
+import icons { Icon }
+import ../block { Attempt, Block }
+import ../household { Household, Member }
+import ../picture/person { Portrait }
+import ../picture/trace { Signature }
+import ../report
+import ../session
+import ../stranger
+import ../visit { Visit }
+import ../words
+
+pub view Outcome(block: Block, position: Int) {
+  attempt = block.attempts().get(position) else return
+  (visit, home) = (attempt.visit, block.household)
+
+  <div class="outcome" role="status">
+    <h3 class={if attempt.is_right() { "right" } else { "wrong" }}>
+      {words.outcome(attempt, home)}
+    </h3>
+    <p class="note">
+      "In {words.footwear(visit, home)}. "
+      if report.clue_followed(attempt) == report.Clue.shoes { "The shoes fooled you. " }
+      if visit.walker is :stranger(gait) { {words.giveaway(gait, home)} }
+    </p>
+  </div>
+  <div class="walks">
+    <Walk visit={visit} household={home} note="on the stairs just now"/>
+    for member in lookalikes(attempt, home) {
+      <Walk
+        visit={Visit { ..visit, walker: :member(member) }}
+        household={home}
+        note="in the same shoes"
+      />
+    }
+  </div>
+  <button class="primary large" autofocus on.click={session.go_on(block.evening)}>
+    if block.is_finished() { "See what you learned" } else { "Next walk" }
+  </button>
+}
+
+// Who's worth hearing beside the walker: whoever a stranger walks most like, and whoever was named
+// by mistake.
+fn lookalikes(attempt: Attempt, home: Household) -> List<Member> {
+  var found = List<Member>()
+  if attempt.visit.walker is :stranger(gait) { found.push(stranger.resemblance(gait, home).member) }
+  if attempt.answer is :name(named) and not attempt.is_right() and not found.has(named) {
+    found.push(named)
+  }
+
+  found
+}
+
+view Walk(visit: Visit, household: Household, note: Str) {
+  live name = words.name_in(visit.right_answer(), household)
+
+  <button class="plain tile walk" aria-label="{@name}, {note}" on.click={session.watch(visit)}>
+    <Portrait walker={visit.walker} family={household.family}/>
+    <span class="about">
+      <span><strong>{@name}</strong>" " <small>{note}</small></span>
+      <Signature gait={visit.walker.gait(household)}/>
+    </span>
+    <Icon name={icons.play}/>
+  </button>
+}

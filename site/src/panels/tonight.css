@@ -1,0 +1,43 @@
+.prints { display: grid; grid-template-columns: repeat(12, 1fr); gap: 4px; margin: 0; padding: 0 }
+
+.prints li {
+  display: grid;
+  place-items: center;
+  max-width: 32px;
+  aspect-ratio: 1;
+  margin: 0;
+  border: 1.5px solid var(--line);
+  border-radius: 50%;
+}
+
+.prints .current { border-color: var(--lamp); box-shadow: 0 0 10px #f2b65a88 }
+.prints .right { border-color: transparent; background: var(--right); color: var(--night) }
+.prints .wrong { border-color: var(--wrong); color: var(--wrong) }
+
+.asking { display: flex; flex-wrap: wrap; align-items: center; justify-content: space-between }
+.answers { display: grid; grid-template-columns: 1fr 1fr; gap: 10px; --portrait-size: 76px }
+
+.answer {
+  position: relative;
+  display: grid;
+  justify-items: center;
+  gap: 8px;
+  padding: 16px 8px;
+  font: 700 1.15rem var(--font-heading);
+}
+
+.bark {
+  display: flex;
+  grid-column: 1 / -1;
+  align-items: center;
+  justify-content: center;
+  border-color: #8a4a4c;
+  background: #472a38;
+}
+
+.bark:hover { background: #5c3342 }
+
+@media (max-width: 920px) {
+  .answers { gap: 8px; --portrait-size: 44px }
+  .answer { display: flex; align-items: center; min-height: 56px; padding: 6px 10px }
+}

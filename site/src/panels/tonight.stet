@@ -1,0 +1,87 @@
+// An evening: its introduction, and then a question and an answer for each visit.
+import icons { Icon }
+import ../block { Block }
+import ../evening { Evening, stranger_count, visit_count }
+import ../household { Household, Member }
+import ../picture/person { Portrait }
+import ../session
+import ../words
+import ./outcome { Outcome }
+
+pub view Tonight(evening: Evening) {
+  <section class="panel">
+    <hgroup><p class="eyebrow">"{evening.day} evening"</p><h2>{evening.title}</h2></hgroup>
+    if session.progress.block(evening) is some(block) {
+      <Pawprints block={block}/>
+      match session.phase {
+        :resting => <Introduction evening={evening} answered={block.answers.size}/>
+        :listening(position) => <Question
+          evening={evening}
+          household={block.household}
+          position={position}
+        />
+        :revealed(position) => <Outcome block={block} position={position}/>
+      }
+    } else {
+      <Introduction evening={evening} answered={0}/>
+    }
+  </section>
+}
+
+view Introduction(evening: Evening, answered: Int) {
+  <p>{words.introduce(evening)}</p>
+  <p class="note">
+    "You'll hear {visit_count} walks in the dark, and {stranger_count} of them will be strangers. "
+    "Thump your tail for family, by name, and bark at anyone else."
+  </p>
+  if answered == 0 {
+    <button class="primary large" on.click={session.begin(evening)}>"Prick up your ears"</button>
+  } else {
+    <button class="primary large" on.click={session.listen(evening)}>
+      "Carry on from walk {answered + 1}"
+    </button>
+  }
+}
+
+// One print for each visit, which is colored in once it's been answered.
+view Pawprints(block: Block) {
+  live attempts = block.attempts()
+
+  <ol class="prints" aria-label="Tonight's walks">
+    for position in 0..visit_count {
+      match @attempts.get(position)?.is_right() {
+        some(true) => <li class="right" aria-label="Right"><Icon name={icons.paw_print}/></li>
+        some(false) => <li class="wrong" aria-label="Wrong"><Icon name={icons.x}/></li>
+        none => <li class.current={session.phase == :listening(position)} aria-label="To come"></li>
+      }
+    }
+  </ol>
+}
+
+view Question(evening: Evening, household: Household, position: Int) {
+  <div class="asking">
+    <h3>"Walk {position + 1} of {visit_count}: who is it?"</h3>
+    <button class="ghost" autofocus on.click={session.listen(evening)}>
+      <Icon name={icons.rotate_ccw}/>"Hear it again"
+    </button>
+  </div>
+  <div class="answers">
+    for member in Member.all {
+      <button
+        class="plain tile answer"
+        aria-label={household.name_of(member)}
+        on.click={session.answer(evening, :name(member))}
+      >
+        <Portrait walker={:member(member)} family={household.family}/>
+        {household.name_of(member)}
+      </button>
+    }
+    <button
+      class="plain tile answer bark"
+      aria-label="Bark at a stranger"
+      on.click={session.answer(evening, :bark)}
+    >
+      <Icon name={icons.dog}/>"Bark! It's a stranger"
+    </button>
+  </div>
+}

@@ -1,0 +1,131 @@
+import test_tabs { css, open_tab, role, wait }
+import ../helpers {
+  FakeSpeaker, begin, button_for, drawn_gait, give, go_on, meet_everyone, mood, saved_game,
+  visits_on, who_shows,
+}
+import ../sound/dog_sounds
+import ../sound/footsteps
+import ../sound/speaker { Speaker }
+import ../visit { Answer }
+
+with test_tabs, Speaker = FakeSpeaker {}
+
+test "the evenings are shut until all four have been met" {
+  tab = open_tab("/")
+  for name in ["Ada", "Ada", "Otis", "Pip"] { tab.click("Listen to {name}") }
+  expect tab.is_disabled("You've met 3 of 4") and tab.is_disabled("Mon")
+  expect tab.count(css(".badge")) == 1
+  tab.click("Listen to Nana Bea")
+  tab.click("On to Monday evening")
+  expect tab.is_visible("A quiet night") and Speaker.heard.is_empty()
+}
+
+test "each walk is heard in the dark, and then the light shows who it was" {
+  set_time_limit(120s)
+  tab = meet_everyone()
+  visits = begin(tab, :thursday)
+  household = saved_game(tab).household
+  for position, visit in visits {
+    gait = visit.walker.gait(household)
+    expect tab.is_visible("Walk {position + 1} of 12: who is it?")
+    expect Speaker.heard == footsteps.render(gait, visit.setting).samples
+    expect who_shows(tab) == "nobody" and tab.count(css(".trace")) == 0
+
+    give(tab, visit.right_answer())
+    expect who_shows(tab) == if visit.walker is :member(member) { member.name } else { "stranger" }
+    expect mood(tab) == if visit.is_stranger() { "proud" } else { "thump" }
+    expect tab.count(css(".room.open")) == if visit.is_stranger() { 0 } else { 1 }
+    expect Speaker.heard
+      == dog_sounds.render(if visit.is_stranger() { :proud } else { :thump }).samples
+    expect drawn_gait(tab, ".walk:first-child .signature") == gait
+    expect tab.count(css(".prints .right")) == position + 1
+    go_on(tab)
+  }
+}
+
+test "a mistake is named, and the two walks can be compared in the same shoes" {
+  set_time_limit(120s)
+  tab = meet_everyone()
+  visits = begin(tab, :wednesday)
+  household = saved_game(tab).household
+  for visit in visits {
+    walker = button_for(visit.right_answer())
+    if walker == "Ada" {
+      give(tab, :bark)
+      expect tab.is_visible("Oh dear. You barked at Ada.") and mood(tab) == "sheepish"
+    } else {
+      give(tab, :name(:mother))
+      expect (tab.texts(css(".outcome h3")), mood(tab))
+        == if visit.is_stranger() {
+          (["That was a stranger, not Ada!"], "startled")
+        } else {
+          (["That was {walker}, not Ada."], "puzzled")
+        }
+
+      expect tab.has_text(css(".outcome"), "fooled") == (visit.setting.shoes == :heels)
+      expect drawn_gait(tab, ".walk:last-child .signature") == household.gait_of(:mother)
+      tab.click("Ada, in the same shoes")
+      expect Speaker.heard == footsteps.render(household.gait_of(:mother), visit.setting).samples
+    }
+
+    expect tab.count(css(".prints .right")) == 0
+    go_on(tab)
+  }
+}
+
+test "a walk can be heard again, and sounds the same" {
+  tab = meet_everyone()
+  _ = begin(tab, :monday)
+  first_time = copy Speaker.heard
+  wait(10s)
+  expect tab.count(css(".ripple")) == 10
+  tab.click("Hear it again")
+  expect tab.count(css(".ripple")) == 0 and Speaker.heard == first_time
+}
+
+test "the second half of a double click neither skips an outcome nor answers the next walk" {
+  tab = meet_everyone()
+  _ = begin(tab, :monday)
+  wait(1s)
+  tab.click("Pip")
+  tab.click("Next walk")
+  wait(1s)
+  tab.click("Next walk")
+  tab.click("Pip")
+  expect tab.is_visible("Walk 2 of 12: who is it?")
+}
+
+test "an evening carries on where it was left, after a reload or a look at the family" {
+  tab = meet_everyone()
+  visits = begin(tab, :tuesday)
+  give(tab, :bark)
+  go_on(tab)
+  if each(true, false) { tab.reload() } else { tab.click("Family") }
+  expect who_shows(tab) == "nobody" and mood(tab) == "dozing"
+  tab.click("Tue")
+  tab.click("Carry on from walk 2")
+  expect tab.is_visible("Walk 2 of 12: who is it?") and visits_on(tab, :tuesday) == visits
+}
+
+test "two tabs on the same walk give it only one answer" {
+  first = meet_everyone()
+  _ = begin(first, :monday)
+  give(first, :bark)
+  go_on(first)
+  second = open_tab("/")
+  second.click("Mon")
+  second.click("Carry on from walk 2")
+  give(second, :name(:child))
+  expect first.is_visible("Carry on from walk 3") and not first.is_visible("Pip")
+  expect saved_game(first).block(:monday)?.answers == [Answer.bark, :name(:child)]
+}
+
+test "the game goes on when nothing more can be saved" {
+  tab = meet_everyone()
+  tab.set_storage_full(true)
+  tab.click("Mon")
+  tab.click("Prick up your ears")
+  give(tab, :bark)
+  go_on(tab)
+  expect tab.is_visible("Walk 2 of 12: who is it?")
+}

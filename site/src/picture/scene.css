@@ -1,0 +1,16 @@
+.scene { display: block; width: 100%; border-radius: 16px }
+
+.print { fill: #b9c0ee; opacity: .55 }
+
+.ripple {
+  fill: none;
+  stroke: #b9c0ee;
+  stroke-width: 3;
+  opacity: 0;
+  transform-box: fill-box;
+  transform-origin: center;
+  animation: ripple 1.3s ease-out;
+}
+
+@keyframes ripple { from { opacity: .9; transform: scale(.06) } }
+@media (prefers-reduced-motion: reduce) { .ripple { animation: none } }

@@ -1,0 +1,81 @@
+// The saved game, and where the player is in it.
+import storage
+import ./evening { Evening }
+import ./game { Game }
+import ./household { Member }
+import ./setting { Setting }
+import ./stage { Show }
+import ./visit { Answer, Visit }
+
+pub type Screen = meet | evening(Evening)
+
+// Where an evening has got to. The numbers are positions in its block.
+pub type Phase = resting | listening(Int) | revealed(Int)
+
+pub var screen = Screen.meet
+pub var phase = Phase.resting
+
+var first_game = Game(:okafor, fresh_seed())
+
+// Another tab may have answered the visit that's playing here, or drawn new ones.
+live saved = storage.slot("footsteps", @first_game, on.outside_change: open(@screen))
+
+pub live progress = @saved.value
+
+fn fresh_seed() -> u64 { Random.bytes(8).load_le64(0) }
+
+pub fn open(next: Screen) {
+  @screen = if @progress.has_met_everyone() { next } else { :meet }
+  @phase = :resting
+  stage.clear()
+}
+
+pub fn meet(member: Member, setting: Setting) {
+  if not @progress.met.has(member) { @saved.change(it => it.meet(member)) }
+  watch(Visit { walker: :member(member), setting })
+}
+
+// Plays a visit with the light on.
+pub fn watch(visit: Visit) { stage.play(Show { visit, household: @progress.household }) }
+
+// Starts the evening with new visits.
+pub fn begin(evening: Evening) {
+  seed = fresh_seed()
+  @saved.change(it => it.begin(evening, seed))
+  listen(evening)
+}
+
+// Plays the visit that's waiting in the dark, or shows the results if there's none left.
+pub fn listen(evening: Evening) {
+  block = @progress.block(evening) else return
+  visit = block.visits.get(block.answers.size) else return open(:evening(evening))
+  enter(:listening(block.answers.size))
+  stage.play(Show { visit, household: block.household, is_lit: false })
+}
+
+pub fn answer(evening: Evening, given: Answer) {
+  :listening(position) = @phase else return
+  if settle.running { return }
+  if not @saved.change(it => it.answer(evening, position, given)) { return open(@screen) }
+
+  block = @progress.block(evening) else return
+  enter(:revealed(position))
+  stage.light_up(block.attempts()[position].reaction())
+}
+
+pub fn go_on(evening: Evening) {
+  if @phase is :revealed(_) and not settle.running { listen(evening) }
+}
+
+fn enter(next: Phase) {
+  if next != @phase { settle() }
+  @phase = next
+}
+
+// New buttons appear under the pointer with each phase. While this runs, the second half of a
+// double click can't press them.
+action settle() {
+  restart if running
+
+  await sleep(450ms)
+}

@@ -18,6 +18,19 @@
   --wrong: #f29082;
 }
 
+/* The look's buttons, tables and dialogs take the same colors. */
+:root {
+  --background: var(--panel);
+  --card: var(--panel);
+  --popover: var(--panel);
+  --secondary: var(--raised);
+  --muted: var(--raised);
+  --accent: var(--line);
+  --border: var(--line);
+  --foreground: var(--cream);
+  --muted-foreground: var(--dim);
+}
+
 body { background: var(--night) }
 
 .app {

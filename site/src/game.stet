@@ -29,6 +29,11 @@ pub fn Game.has_met_everyone(self) -> Bool { Member.all.all(member => @met.has(m
 
 pub fn Game.block(self, evening: Evening) -> read Block? { @blocks.get(evening) }
 
+pub fn Game.finished_block(self, evening: Evening) -> read Block? {
+  block = try @block(evening)
+  if block.is_finished() { block } else { none }
+}
+
 // Draws new visits for the evening, in place of any that it had. It does nothing until the whole
 // family has been met.
 pub fn Game.begin(edit self, evening: Evening, seed: u64) {
@@ -43,5 +48,5 @@ pub fn Game.answer(edit self, evening: Evening, position: Int, answer: Answer) -
 }
 
 pub fn Game.first_unfinished(self) -> Evening? {
-  Evening.all.first_where(evening => not (@block(evening)?.is_finished() else false))
+  Evening.all.first_where(evening => @finished_block(evening) is none)
 }

@@ -78,3 +78,11 @@ pub fn give(tab: BrowserTab, answer: Answer) {
 }
 
 pub fn go_on(tab: BrowserTab) { tab.click(css(".panel .primary")) }
+
+// Plays a whole evening, with `decide` giving the answer to each visit, and opens its results.
+pub fn play(tab: BrowserTab, evening: Evening, decide: fn(Visit) -> Answer) {
+  for visit in begin(tab, evening) {
+    give(tab, decide(visit))
+    go_on(tab)
+  }
+}

@@ -26,7 +26,7 @@ fn fresh_seed() -> u64 { Random.bytes(8).load_le64(0) }
 
 pub fn open(next: Screen) {
   @screen = if @progress.has_met_everyone() { next } else { :meet }
-  @phase = :resting
+  enter(:resting)
   stage.clear()
 }
 
@@ -43,6 +43,10 @@ pub fn begin(evening: Evening) {
   seed = fresh_seed()
   @saved.change(it => it.begin(evening, seed))
   listen(evening)
+}
+
+pub fn try_again(evening: Evening) {
+  if not settle.running { begin(evening) }
 }
 
 // Plays the visit that's waiting in the dark, or shows the results if there's none left.

@@ -1,4 +1,4 @@
-// An evening: its introduction, and then a question and an answer for each visit.
+// An evening: its introduction, a question and an outcome for each visit, and then the results.
 import icons { Icon }
 import ../block { Block }
 import ../evening { Evening, stranger_count, visit_count }
@@ -6,11 +6,41 @@ import ../household { Household, Member }
 import ../picture/person { Portrait }
 import ../session
 import ../words
+import ./findings { Findings }
+import ./logbook { Logbook }
 import ./outcome { Outcome }
 
 pub view Tonight(evening: Evening) {
+  if session.phase == :resting and session.progress.finished_block(evening) is some(block) {
+    <Results block={block}/>
+    <Logbook block={block}/>
+  } else {
+    <Vigil evening={evening}/>
+  }
+}
+
+view Heading(evening: Evening) {
+  <hgroup><p class="eyebrow">"{evening.day} evening"</p><h2>{evening.title}</h2></hgroup>
+}
+
+view Results(block: Block) {
   <section class="panel">
-    <hgroup><p class="eyebrow">"{evening.day} evening"</p><h2>{evening.title}</h2></hgroup>
+    <Heading evening={block.evening}/>
+    <Findings attempts={block.attempts()}/>
+    <div class="onward">
+      <button class="large" on.click={session.try_again(block.evening)}>"Try it again"</button>
+      if block.evening.next() is some(next) {
+        <button class="primary large" on.click={session.open(:evening(next))}>
+          "On to {next.day}"
+        </button>
+      }
+    </div>
+  </section>
+}
+
+view Vigil(evening: Evening) {
+  <section class="panel">
+    <Heading evening={evening}/>
     if session.progress.block(evening) is some(block) {
       <Pawprints block={block}/>
       match session.phase {

@@ -1,14 +1,19 @@
 // Footsteps on the Stairs: the page's frame, and which panel is beside the scene.
+import widgets/dialog
 import widgets/tabs
 import ./evening { Evening }
 import ./panels/meet { Meet }
 import ./panels/sound_strip { SoundStrip }
 import ./panels/tonight { Tonight }
+import ./panels/week { Week }
 import ./picture/scene { Scene }
 import ./session { Screen }
 import ./sound/speaker { BrowserSpeaker, Speaker }
 
 with Speaker = BrowserSpeaker {}
+
+// A week's results are never forgotten without asking.
+claim before session.move_house() { dialog.confirm returned true }
 
 view Page() {
   <div class="app dark">
@@ -22,6 +27,7 @@ view Page() {
         match session.screen {
           :meet => <Meet household={session.progress.household}/>
           :evening(evening) => <Tonight evening={evening}/>
+          :week => <Week game={session.progress}/>
         }
       </tabs.Panel>
     </main>
@@ -29,7 +35,7 @@ view Page() {
 }
 
 view ScreenTabs() {
-  live screens = [Screen.meet] + Evening.all.map(evening => Screen.evening(evening))
+  live screens = [Screen.meet] + Evening.all.map(evening => Screen.evening(evening)) + [Screen.week]
 
   // Every tab but the first is shut until the whole family has been met.
   live shut = List.filled_by(
@@ -48,6 +54,7 @@ view ScreenTabs() {
     view label(screen) {
       match screen {
         :meet => "Family"
+        :week => "Week"
         :evening(evening) => "{evening.day.first_bytes(3)}"
       }
     }

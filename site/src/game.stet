@@ -1,7 +1,7 @@
 // All that's saved: the household, who has been met, and the latest block of each evening.
 import json { Json }
 import random
-import ./block { Block }
+import ./block { Attempt, Block }
 import ./evening { Evening }
 import ./household { Family, Household, Member }
 import ./visit { Answer }
@@ -45,6 +45,10 @@ pub fn Game.begin(edit self, evening: Evening, seed: u64) {
 // Returns false if that visit isn't the one that's waiting.
 pub fn Game.answer(edit self, evening: Evening, position: Int, answer: Answer) -> Bool {
   if edit @blocks.get(evening) is some(block) { block.answer(position, answer) } else { false }
+}
+
+pub fn Game.finished_attempts(self) -> List<Attempt> {
+  Evening.all.flat_map(evening => @finished_block(evening)?.attempts() else [])
 }
 
 pub fn Game.first_unfinished(self) -> Evening? {

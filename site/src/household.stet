@@ -18,6 +18,8 @@ pub table Family | title: Str       | gran: Str  | mother: Str | father: Str | c
   tanaka         | "the Tanakas"    | "Obaachan" | "Emi"       | "Ren"       | "Kiko"
 }
 
+pub fn Family.next(self) -> Family { Family.all[(Int(self) + 1) % Family.all.size] }
+
 pub fn Family.name_of(self, member: Member) -> Str {
   match member {
     :gran => @gran

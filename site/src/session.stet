@@ -7,7 +7,7 @@ import ./setting { Setting }
 import ./stage { Show }
 import ./visit { Answer, Visit }
 
-pub type Screen = meet | evening(Evening)
+pub type Screen = meet | evening(Evening) | week
 
 // Where an evening has got to. The numbers are positions in its block.
 pub type Phase = resting | listening(Int) | revealed(Int)
@@ -28,6 +28,12 @@ pub fn open(next: Screen) {
   @screen = if @progress.has_met_everyone() { next } else { :meet }
   enter(:resting)
   stage.clear()
+}
+
+// Forgets everything, and starts again with the next family.
+pub fn move_house() {
+  @saved.set(Game(@progress.household.family.next(), fresh_seed()))
+  open(:meet)
 }
 
 pub fn meet(member: Member, setting: Setting) {

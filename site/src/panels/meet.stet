@@ -40,14 +40,14 @@ pub view Meet(household: Household) {
 }
 
 view WayOn() {
-  live evening = session.progress.first_unfinished() else :friday
-
-  if session.progress.has_met_everyone() {
-    <button class="primary large" on.click={session.open(:evening(@evening))}>
-      "On to {@evening.day} evening"
+  if not session.progress.has_met_everyone() {
+    <button class="large" disabled>"You've met {session.progress.met.size} of 4"</button>
+  } else if session.progress.first_unfinished() is some(evening) {
+    <button class="primary large" on.click={session.open(:evening(evening))}>
+      "On to {evening.day} evening"
     </button>
   } else {
-    <button class="large" disabled>"You've met {session.progress.met.size} of 4"</button>
+    <button class="primary large" on.click={session.open(:week)}>"See the whole week"</button>
   }
 }
 

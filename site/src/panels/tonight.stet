@@ -33,6 +33,8 @@ view Results(block: Block) {
         <button class="primary large" on.click={session.open(:evening(next))}>
           "On to {next.day}"
         </button>
+      } else {
+        <button class="primary large" on.click={session.open(:week)}>"See the whole week"</button>
       }
     </div>
   </section>

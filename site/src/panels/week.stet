@@ -1,0 +1,54 @@
+// The findings of all the finished evenings together, and the way to start again.
+import widgets/dialog
+import ../evening { Evening }
+import ../game { Game }
+import ../report
+import ../session
+import ./findings { Findings }
+
+action ask_to_move() {
+  skip if running
+
+  next = session.progress.household.family.next()
+  detail = "There will be four new walks to learn, and this week's results will be forgotten."
+  if await dialog.confirm(
+    "Go to live with {next.title}?",
+    detail: detail,
+    accept: "Move house",
+    is_destructive: true,
+  ) {
+    session.move_house()
+  }
+}
+
+pub view Week(game: Game) {
+  live attempts = game.finished_attempts()
+
+  <section class="panel">
+    <h2>"Your week with {game.household.family.title}"</h2>
+    <div class="evenings">
+      for evening in Evening.all { <EveningButton game={game} evening={evening}/> }
+    </div>
+    if @attempts.is_empty() {
+      <p class="note">
+        "Finish an evening, and this will show whether you're learning the walks or only the shoes."
+      </p>
+    } else {
+      <Findings attempts={@attempts}/>
+    }
+    <button on.click={ask_to_move()}>"Meet a new family"</button>
+    <dialog.ConfirmDialog/>
+  </section>
+}
+
+view EveningButton(game: Game, evening: Evening) {
+  <button class="plain tile" on.click={session.open(:evening(evening))}>
+    <small>"{evening.day.first_bytes(3)} "</small>
+    if game.finished_block(evening) is some(block) {
+      score = report.score(block.attempts())
+      <strong>"{score.right}/{score.total}"</strong>
+    } else {
+      <strong>"–"</strong>
+    }
+  </button>
+}

@@ -1,0 +1,53 @@
+import test_tabs { css, open_tab }
+import ../helpers { FakeSpeaker, begin, give, meet_everyone, play, saved_game }
+import ../sound/speaker { Speaker }
+
+with test_tabs, Speaker = FakeSpeaker {}
+
+test "the week adds up the finished evenings, and leaves out one that's under way" {
+  set_time_limit(120s)
+  tab = meet_everyone()
+  tab.click("Week")
+  expect tab.has_text(css(".panel"), "Finish an evening")
+
+  play(tab, :monday, visit => visit.right_answer())
+  give(tab, begin(tab, :tuesday)[0].right_answer())
+  play(tab, :friday, visit => visit.answer_by_shoes())
+  tab.click("See the whole week")
+  expect tab.texts(css(".evenings strong")) == ["12/12", "–", "–", "–", "0/12"]
+  expect tab.texts(css(".clues li")) == ["the walk 5", "the shoes 12", "neither 0"]
+  expect tab.texts(css(".scores dd"))[..5] == ["12 of 24", "7 of 24", "5 of 5", "3 of 11", "4 of 8"]
+  expect tab.is_visible("You learned the shoes.")
+
+  tab.click("Family")
+  expect tab.is_visible("On to Tuesday evening")
+}
+
+test "moving house asks first, and then starts again with people who haven't been met" {
+  tab = meet_everyone()
+  _ = begin(tab, :monday)
+  before = saved_game(tab)
+  other = open_tab("/")
+  other.click("Mon")
+  other.click("Prick up your ears")
+
+  tab.click("Week")
+  tab.click("Meet a new family")
+  tab.click("Cancel")
+  expect saved_game(tab).household == before.household
+
+  tab.click("Meet a new family")
+  tab.click("Move house")
+  expect saved_game(tab).block(:monday) is none
+  for each_tab in [tab, other] {
+    expect each_tab.is_visible("Meet the Lindqvists") and each_tab.is_disabled("You've met 0 of 4")
+  }
+}
+
+test "a damaged save gives a new game" {
+  tab = meet_everyone()
+  tab.store(:local, "footsteps", `{"household":`)
+  tab.reload()
+  tab.click("Listen to Pip")
+  expect tab.is_disabled("You've met 1 of 4")
+}

@@ -93,6 +93,7 @@ p { margin: 0 }
 @media (max-width: 920px) {
   .app { padding: 12px 12px 24px }
   .layout { grid-template-columns: minmax(0, 1fr); gap: 12px }
+  [role="tab"] { min-width: 0; padding-inline: 4px }
   .panel { padding: 14px; gap: 12px }
   h1, h2 { font-size: 1.35rem }
 }

@@ -21,6 +21,8 @@ pub var wave = ""
 pub var reaction: Reaction? = none
 pub var has_no_sound = false
 
+pub live is_walking = walk.running
+
 pub fn play(take next: Show) {
   gait = next.visit.walker.gait(next.household)
   track = footsteps.render(gait, next.visit.setting)

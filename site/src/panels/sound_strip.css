@@ -1,8 +1,6 @@
 .strip {
   display: grid;
-  align-content: center;
   gap: 4px;
-  min-height: 150px;
   padding: 10px 16px;
   border-radius: 16px;
   background: var(--panel);
@@ -10,8 +8,28 @@
   font-size: .875rem;
 }
 
-header { display: flex; flex-wrap: wrap; justify-content: space-between; gap: 0 16px }
-.caption { color: var(--cream) }
+header { display: flex; flex-wrap: wrap; align-items: center; gap: 0 20px; min-height: 26px }
+header label { color: var(--dim); font-size: inherit; font-weight: 400 }
+.caption { flex: 1 1 auto; color: var(--cream); font: italic 1.05rem var(--font-heading) }
 .lanes { display: grid; grid-template-columns: auto minmax(0, 1fr); gap: 14px }
 .lane-names { display: grid; grid-template-rows: 56fr 44fr; align-items: center }
-.hush { font: italic 1.15rem var(--font-heading); text-align: center }
+
+.guide {
+  display: grid;
+  grid-template-columns: repeat(4, 1fr);
+  align-content: center;
+  gap: 16px;
+  min-height: 100px;
+  margin: 0;
+}
+
+.guide div { padding-inline-start: 12px; border-inline-start: 2px solid var(--line) }
+dt { color: var(--lamp); font-weight: 600 }
+dd { margin: 2px 0 0 }
+
+@media (max-width: 920px) {
+  .strip { padding: 6px 12px 8px; font-size: .8rem }
+  .guide { grid-template-columns: 1fr 1fr; gap: 4px 8px; min-height: 84px; font-size: .72rem; line-height: 1.25 }
+  .guide div { padding-inline-start: 8px }
+  dt { font-size: inherit }
+}

@@ -1,22 +1,67 @@
-// The strip under the scene, which shows the sound that's being heard.
+// The strip under the scene. It draws the sound that's being heard, or says what to listen for.
+import storage
+import ../gait { Trait }
 import ../picture/trace { Legend, Trace }
-import ../stage
+import ../stage { Show }
+
+// With this on, the game can be played by eye.
+live shows_sound = storage.slot("shows-sound", false)
 
 pub view SoundStrip() {
   <section class="strip" aria-label="The sound">
-    if stage.show is some(show) and show.is_lit {
-      <header><span class="caption">{show.visit.setting.look()}</span><Legend/></header>
-      <div class="lanes">
-        <div class="lane-names"><span>"Noise"</span><span>"Rhythm"</span></div>
-        <Trace gait={show.visit.walker.gait(show.household)} wave={stage.wave} time={stage.time}/>
-      </div>
-    } else if stage.show is not none {
-      <p class="hush">"Someone is on the stairs…"</p>
+    if stage.show is some(show) {
+      <header>
+        <span class="caption">{caption(show)}</span>
+        if show.is_lit or @shows_sound.value { <Legend/> }
+        if not show.is_lit {
+          <label>
+            <input
+              type="checkbox"
+              role="switch"
+              checked={@shows_sound.value}
+              on.change={@shows_sound.set(checked)}
+            />
+            "Show the sound"
+          </label>
+        }
+      </header>
+      if show.is_lit or @shows_sound.value { <Lanes show={show}/> } else { <Guide/> }
     } else {
-      <p class="hush">"The house is quiet."</p>
+      <header><span class="caption">"Shoes can change. These four things never do."</span></header>
+      <Guide/>
     }
     if stage.has_no_sound {
-      <p class="alert warning" role="alert">"This browser can't play sound."</p>
+      <p class="alert warning" role="alert">
+        "This browser can't play sound. In the dark, turn on “Show the sound” to play by eye."
+      </p>
     }
   </section>
+}
+
+fn caption(show: Show) -> Text {
+  if show.is_lit { return show.visit.setting.look() }
+  if @shows_sound.value { return "You hear {show.visit.setting.noise()}" }
+  if stage.is_walking { "Someone is on the stairs…" } else { "They're at your door." }
+}
+
+view Lanes(show: Show) {
+  <div class="lanes">
+    <div class="lane-names"><span>"Noise"</span><span>"Rhythm"</span></div>
+    <Trace gait={show.visit.walker.gait(show.household)} wave={stage.wave} time={stage.time}/>
+  </div>
+}
+
+table explain(quality: Trait) -> Str {
+  :pace       => "How quickly does one step follow another?"
+  :unevenness => "Is it tick, tick, tick, or long, short, long, short?"
+  :roll       => "Is each step one slap, or a slow ka-thunk?"
+  :scuff      => "Does the sole drag, shhh, before it lands?"
+}
+
+view Guide() {
+  <dl class="guide">
+    for quality in Trait.all {
+      <div><dt>{quality.label}</dt><dd>{explain(quality)}</dd></div>
+    }
+  </dl>
 }

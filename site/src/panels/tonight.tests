@@ -129,3 +129,18 @@ test "the game goes on when nothing more can be saved" {
   go_on(tab)
   expect tab.is_visible("Walk 2 of 12: who is it?")
 }
+
+test "with the sound shown, a walk can be read in the dark without naming the walker" {
+  tab = meet_everyone()
+  visit = begin(tab, :thursday)[0]
+  expect tab.is_visible("Someone is on the stairs…")
+  wait(10s)
+  expect tab.is_visible("They're at your door.")
+  tab.click("Show the sound")
+  expect drawn_gait(tab, ".trace") == visit.walker.gait(saved_game(tab).household)
+  expect tab.is_visible("You hear {visit.setting.noise()}") and who_shows(tab) == "nobody"
+
+  tab.reload()
+  _ = begin(tab, :monday)
+  expect tab.is_checked("Show the sound") and tab.count(css(".trace")) == 1
+}

@@ -13,3 +13,5 @@ rect { fill: currentColor }
 i.scuff { width: 14px; height: 4px }
 i.heel { height: 13px }
 i.toe { height: 8px }
+
+@media (max-width: 920px) { .trace { height: 84px } }

@@ -97,3 +97,5 @@ p { margin: 0 }
   .panel { padding: 14px; gap: 12px }
   h1, h2 { font-size: 1.35rem }
 }
+
+@media (hover: none), (max-width: 480px) { kbd.shortcut { display: none } }

@@ -2,6 +2,7 @@
 import widgets/dialog
 import widgets/tabs
 import ./evening { Evening }
+import ./keys
 import ./panels/meet { Meet }
 import ./panels/sound_strip { SoundStrip }
 import ./panels/tonight { Tonight }
@@ -16,7 +17,7 @@ with Speaker = BrowserSpeaker {}
 claim before session.move_house() { dialog.confirm returned true }
 
 view Page() {
-  <div class="app dark">
+  <div class="app dark" on.keydown={keys.press(event)}>
     <header class="masthead"><h1>"Footsteps on the Stairs"</h1><ScreenTabs/></header>
     <main>
       <tabs.Panel id="screens" class="layout">

@@ -1,7 +1,9 @@
 // What the light shows once a visit has been answered.
 import icons { Icon }
+import widgets/shortcuts { KeyCaps }
 import ../block { Attempt, Block }
 import ../household { Household, Member }
+import ../keys
 import ../picture/person { Portrait }
 import ../picture/trace { Signature }
 import ../report
@@ -34,8 +36,16 @@ pub view Outcome(block: Block, position: Int) {
       />
     }
   </div>
-  <button class="primary large" autofocus on.click={session.go_on(block.evening)}>
-    if block.is_finished() { "See what you learned" } else { "Next walk" }
+
+  onward = if block.is_finished() { "See what you learned" } else { "Next walk" }
+
+  <button
+    class="primary large"
+    aria-label={onward}
+    autofocus
+    on.click={session.go_on(block.evening)}
+  >
+    {onward} <KeyCaps keys={keys.next_key}/>
   </button>
 }
 

@@ -27,6 +27,8 @@
   font: 700 1.15rem var(--font-heading);
 }
 
+.answer > :global(kbd) { position: absolute; top: 8px; right: 8px }
+
 .bark {
   display: flex;
   grid-column: 1 / -1;

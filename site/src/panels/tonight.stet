@@ -1,8 +1,10 @@
 // An evening: its introduction, a question and an outcome for each visit, and then the results.
 import icons { Icon }
+import widgets/shortcuts { KeyCaps }
 import ../block { Block }
 import ../evening { Evening, stranger_count, visit_count }
 import ../household { Household, Member }
+import ../keys
 import ../picture/person { Portrait }
 import ../session
 import ../words
@@ -93,8 +95,8 @@ view Pawprints(block: Block) {
 view Question(evening: Evening, household: Household, position: Int) {
   <div class="asking">
     <h3>"Walk {position + 1} of {visit_count}: who is it?"</h3>
-    <button class="ghost" autofocus on.click={session.listen(evening)}>
-      <Icon name={icons.rotate_ccw}/>"Hear it again"
+    <button class="ghost" aria-label="Hear it again" autofocus on.click={session.listen(evening)}>
+      <Icon name={icons.rotate_ccw}/>"Hear it again"<KeyCaps keys={keys.again_key}/>
     </button>
   </div>
   <div class="answers">
@@ -106,6 +108,7 @@ view Question(evening: Evening, household: Household, position: Int) {
       >
         <Portrait walker={:member(member)} family={household.family}/>
         {household.name_of(member)}
+        <KeyCaps keys={keys.key_for(:name(member))}/>
       </button>
     }
     <button
@@ -113,7 +116,7 @@ view Question(evening: Evening, household: Household, position: Int) {
       aria-label="Bark at a stranger"
       on.click={session.answer(evening, :bark)}
     >
-      <Icon name={icons.dog}/>"Bark! It's a stranger"
+      <Icon name={icons.dog}/>"Bark! It's a stranger"<KeyCaps keys={keys.key_for(:bark)}/>
     </button>
   </div>
 }

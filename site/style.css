@@ -61,7 +61,7 @@ p { margin: 0 }
 [role="tabpanel"] { padding: 0 }
 
 .layout { display: grid; grid-template-columns: minmax(0, 1fr) 420px; gap: 20px }
-.theater { display: grid; align-content: start; gap: 12px }
+.theater { display: grid; grid-template-rows: auto 1fr; gap: 12px }
 
 .panel {
   display: grid;
@@ -94,8 +94,12 @@ p { margin: 0 }
   .app { padding: 12px 12px 24px }
   .layout { grid-template-columns: minmax(0, 1fr); gap: 12px }
   [role="tab"] { min-width: 0; padding-inline: 4px }
+  .theater { display: contents }
   .panel { padding: 14px; gap: 12px }
   h1, h2 { font-size: 1.35rem }
 }
 
 @media (hover: none), (max-width: 480px) { kbd.shortcut { display: none } }
+
+/* A button that takes the focus mustn't end up under the scene, which is pinned on a phone. */
+@media (max-width: 520px) and (min-height: 600px) { html { scroll-padding-top: 60vw } }

@@ -60,10 +60,13 @@ view MemberButton(household: Household, member: Member, on.call) {
   >
     <Portrait walker={:member(member)} family={household.family}/>
     <span class="about">
-      <strong>{household.name_of(member)} <ShoeIcon shoes={member.usual_shoes}/></strong>
+      <span class="name">
+        <strong>{household.name_of(member)}</strong>
+        <ShoeIcon shoes={member.usual_shoes}/>
+        if not session.progress.met.has(member) { <span class="badge primary">"Not met yet"</span> }
+      </span>
       <small>{words.describe(household.gait_of(member))}</small>
     </span>
-    if not session.progress.met.has(member) { <span class="badge">"Not met"</span> }
     <Icon name={icons.play}/>
   </button>
 }

@@ -29,6 +29,9 @@ dd { margin: 2px 0 0 }
 
 @media (max-width: 920px) {
   .strip { padding: 6px 12px 8px; font-size: .8rem }
+
+  /* On a small screen the answers come first, unless the sound is being played by eye. */
+  .can-wait { order: 1 }
   .guide { grid-template-columns: 1fr 1fr; gap: 4px 8px; min-height: 84px; font-size: .72rem; line-height: 1.25 }
   .guide div { padding-inline-start: 8px }
   dt { font-size: inherit }

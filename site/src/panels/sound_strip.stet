@@ -2,13 +2,14 @@
 import storage
 import ../gait { Trait }
 import ../picture/trace { Legend, Trace }
+import ../session
 import ../stage { Show }
 
 // With this on, the game can be played by eye.
 live shows_sound = storage.slot("shows-sound", false)
 
 pub view SoundStrip() {
-  <section class="strip" aria-label="The sound">
+  <section class="strip" class.can-wait={session.screen != :meet and not @shows_sound.value} aria-label="The sound">
     if stage.show is some(show) {
       <header>
         <span class="caption">{caption(show)}</span>

@@ -42,5 +42,6 @@
 
 @media (max-width: 920px) {
   .answers { gap: 8px; --portrait-size: 44px }
+  .answer:not(.bark) { justify-content: start }
   .answer { display: flex; align-items: center; min-height: 56px; padding: 6px 10px }
 }

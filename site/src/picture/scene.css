@@ -14,3 +14,8 @@
 
 @keyframes ripple { from { opacity: .9; transform: scale(.06) } }
 @media (prefers-reduced-motion: reduce) { .ripple { animation: none } }
+
+/* On a phone the stairs stay in view while the buttons scroll under them. */
+@media (max-width: 520px) and (min-height: 600px) {
+  .scene { position: sticky; top: 0; z-index: 2; box-shadow: 0 -8px 0 8px var(--night) }
+}

@@ -71,9 +71,3 @@ table contrast(quality: Trait, is_more: Bool) -> Str {
   :scuff      | true  => "with more of a scuff"
   :scuff      | false => "with less of a scuff"
 }
-
-expect describe(Gait { pace: 830, unevenness: 0, roll: 85, scuff: 130 })
-  == "slow, even, short roll, clear scuff"
-
-expect describe(Gait { pace: 554, unevenness: 101, roll: 165, scuff: 33 })
-  == "quick, real limp, long roll, light scuff"

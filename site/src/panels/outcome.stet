@@ -16,7 +16,7 @@ pub view Outcome(block: Block, position: Int) {
   attempt = block.attempts().get(position) else return
   (visit, home) = (attempt.visit, block.household)
 
-  <div class="outcome" role="status">
+  <div id="outcome" class="outcome" role="status">
     <h3 class={if attempt.is_right() { "right" } else { "wrong" }}>
       {words.outcome(attempt, home)}
     </h3>
@@ -42,6 +42,7 @@ pub view Outcome(block: Block, position: Int) {
   <button
     class="primary large"
     aria-label={onward}
+    aria-describedby="outcome"
     autofocus
     on.click={session.go_on(block.evening)}
   >

@@ -9,7 +9,11 @@ import ../stage { Show }
 live shows_sound = storage.slot("shows-sound", false)
 
 pub view SoundStrip() {
-  <section class="strip" class.can-wait={session.screen != :meet and not @shows_sound.value} aria-label="The sound">
+  <section
+    class="strip"
+    class.can-wait={session.screen != :meet and not @shows_sound.value}
+    aria-label="The sound"
+  >
     if stage.show is some(show) {
       <header>
         <span class="caption">{caption(show)}</span>

@@ -63,6 +63,10 @@ test "a mistake is named, and the two walks can be compared in the same shoes" {
         }
 
       expect tab.has_text(css(".outcome"), "fooled") == (visit.setting.shoes == :heels)
+      if visit.walker is :stranger(gait) {
+        expect tab.has_text(css(".outcome"), words.giveaway(gait, household))
+      }
+
       expect drawn_gait(tab, ".walk:last-child .signature") == household.gait_of(:mother)
       tab.click("Ada, in the same shoes")
       expect Speaker.heard == footsteps.render(household.gait_of(:mother), visit.setting).samples

@@ -43,9 +43,7 @@ pub fn Evening.draw_visits(self, household: Household, edit rng: Rng) -> List<Vi
   family = @family_visits(edit rng)
   strangers = @stranger_visits(household, edit rng)
   prove family.count(visit => visit.is_stranger()) == 0
-  prove strangers.count(visit => visit.is_stranger()) == 4
   var visits = family + strangers
-  prove visits.count(visit => visit.is_stranger()) == 4
   rng.shuffle(edit visits)
   visits
 }

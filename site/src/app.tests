@@ -25,6 +25,8 @@ test "other shoes, another floor and a bag change the noise and leave the rhythm
   wave = tab.attribute(css(".wave"), "d")
   for choice in ["Clogs", "Stone", "Bottles"] { tab.click(choice) }
   expect tab.is_visible("Clogs on stone, with a bag of bottles")
+  expect tab.attribute(css(".stairwell"), "data-floor") == "stone"
+  expect tab.count(css(".scene [data-shoes=clogs]")) == 2 and tab.count(css(".scene .bottle")) == 1
   expect drawn_gait(tab, ".trace") == gait and tab.attribute(css(".wave"), "d") != wave
   setting = Setting { shoes: :clogs, floor: :stone, bag: :bottles }
   expect Speaker.heard == footsteps.render(gait, setting).samples

@@ -30,6 +30,14 @@ test "a dog who goes by the shoes is told so" {
     "Strangers: 1 of 4",
   ]
   expect tab.count(css("td", text: "Fooled by the shoes")) == 9
+  expect tab.texts(css("tbody td:nth-child(5)"))
+    == visits_on(tab, :tuesday).map(visit => match visit.setting.shoes {
+      :slippers => Text("Nana Bea")
+      :heels => "Ada"
+      :boots => "Otis"
+      :sneakers => "Pip"
+      :clogs | :wellies => "Woof!"
+    })
 }
 
 test "a dog who barks at everyone is told neither" {

@@ -6,6 +6,7 @@ import ../helpers {
 import ../sound/dog_sounds
 import ../sound/footsteps
 import ../sound/speaker { Speaker }
+import ../stranger
 import ../visit { Answer }
 
 with test_tabs, Speaker = FakeSpeaker {}
@@ -65,6 +66,8 @@ test "a mistake is named, and the two walks can be compared in the same shoes" {
       expect tab.has_text(css(".outcome"), "fooled") == (visit.setting.shoes == :heels)
       if visit.walker is :stranger(gait) {
         expect tab.has_text(css(".outcome"), words.giveaway(gait, household))
+        closest = household.gait_of(stranger.resemblance(gait, household).member)
+        expect drawn_gait(tab, ".walk:nth-child(2) .signature") == closest
       }
 
       expect drawn_gait(tab, ".walk:last-child .signature") == household.gait_of(:mother)

@@ -1,5 +1,6 @@
 .strip {
   display: grid;
+  align-content: center;
   gap: 4px;
   padding: 10px 16px;
   border-radius: 16px;

@@ -17,5 +17,5 @@
 
 /* On a phone the stairs stay in view while the buttons scroll under them. */
 @media (max-width: 520px) and (min-height: 600px) {
-  .scene { position: sticky; top: 0; z-index: 2; box-shadow: 0 -8px 0 8px var(--night) }
+  .scene { position: sticky; top: 0; z-index: 2; box-shadow: 0 0 0 7px var(--night) }
 }

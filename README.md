@@ -45,9 +45,13 @@ within 2 ms of its time. Another checks a scuff's length in all shoes and on all
 proved of every evening that can be drawn or loaded. So is it that any two members differ by the
 minimum in all four traits.
 
-**Every evening has twelve walks, and exactly four are strangers.** This is proved too. That their
-order is unpredictable is only tested: over 9,900 evenings, all 495 placings come up about equally
-often. You're told that there are four, so counting can still give away an evening's last few.
+**The strangers come closer as the week goes on.** It's proved that each differs from the nearest
+member by the minimum in three traits on Monday and Tuesday, two on Wednesday, and one after that.
+
+**Every evening has twelve walks, and exactly four are strangers.** This is proved too, and so
+is it that their order comes straight from a shuffle. That it's unpredictable is only tested: over
+9,900 draws of each evening, all 495 placings come up about equally often.
+You're told that there are four, so counting can still give away an evening's last few.
 
 These are also proved:
 - Each walk takes one answer, in its turn, and answering never changes the walks.

@@ -19,6 +19,9 @@ pub Block is Json
 
 pub fn Block.new(household: Household, evening: Evening, edit rng: Rng) -> Block {
   claim result.household == household and result.evening == evening and result.answers.is_empty()
+  claim any Evening.draw_visits(drawn_for, _, _) returned drawn {
+    drawn_for == evening and drawn == result.visits
+  }
 
   Block { household, evening, visits: evening.draw_visits(household, edit rng), answers: [] }
 }

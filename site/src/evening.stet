@@ -3,7 +3,7 @@ import random { Rng }
 import ./gait { Trait }
 import ./household { Household, Member, owner_of }
 import ./setting { Bag, Floor, Setting, Shoes }
-import ./stranger { Likeness, is_strange }
+import ./stranger { Likeness, is_apart_by, is_strange }
 import ./visit { Visit }
 
 pub const family_count = 8
@@ -36,9 +36,24 @@ pub spec fn is_fair(visit: Visit, household: Household) -> Bool {
   if visit.walker is :stranger(gait) { is_strange(gait, household) } else { true }
 }
 
+// What each evening's introduction says of its strangers, written out apart from its plan.
+pub spec fn is_as_hard_as_promised(visit: Visit, evening: Evening, household: Household) -> Bool {
+  traits = match evening {
+    :monday | :tuesday => 3
+    :wednesday => 2
+    :thursday | :friday => 1
+  }
+
+  if visit.walker is :stranger(gait) { is_apart_by(traits, gait, household) } else { true }
+}
+
 pub fn Evening.draw_visits(self, household: Household, edit rng: Rng) -> List<Visit> {
   claim result.size == 12 and result.count(visit => visit.is_stranger()) == 4
   claim every visit in result { is_fair(visit, household) }
+  claim every visit in result { is_as_hard_as_promised(visit, self, household) }
+
+  // The order is a shuffle's, which nothing rearranges afterward.
+  claim any Rng.shuffle<Visit>(_, shuffled) returned _ { shuffled == result }
 
   family = @family_visits(edit rng)
   strangers = @stranger_visits(household, edit rng)
@@ -76,6 +91,7 @@ fn Evening.family_visits(self, edit rng: Rng) -> List<Visit> {
 fn Evening.stranger_visits(self, household: Household, edit rng: Rng) -> List<Visit> {
   claim result.size == stranger_count and result.all(visit => visit.is_stranger())
   claim every visit in result { is_fair(visit, household) }
+  claim every visit in result { is_as_hard_as_promised(visit, self, household) }
 
   // Each trait is one stranger's tell.
   var tells = Trait.all.map(tell => tell)

@@ -40,13 +40,59 @@ test "no stranger wears the shoes of the member they walk most like" (evening: E
   }
 }
 
+// With this seed, a Monday stranger once walked 612, 41, 126, 195 to a member's 610, 40, 125, 130.
+test "a stranger who is far from one member isn't left close to another" {
+  var rng = random.new(502)
+  household = Household(:okafor, edit rng)
+  for visit in Evening.monday.draw_visits(household, edit rng) {
+    :stranger(gait) = visit.walker else continue
+    for member in Member.all {
+      own = household.gait_of(member)
+      expect Trait.all.count(it => (gait.get(it) - own.get(it)).abs() >= it.notch) == 3
+    }
+  }
+}
+
+// For each of 800 strangers, the differences from the nearest member added up, in percent of the
+// minimum.
+fn distances_on(evening: Evening) -> List<Int> {
+  var rng = random.new(1), distances = List<Int>()
+  for _ in 0..200 {
+    household = Household(:okafor, edit rng)
+    for visit in evening.draw_visits(household, edit rng) {
+      :stranger(gait) = visit.walker else continue
+      to_each = Member.all.map(member => {
+        own = household.gait_of(member)
+        Trait.all.sum(it => 100 * (gait.get(it) - own.get(it)).abs() / it.notch)
+      })
+
+      distances.push(to_each.min() else panic("a household has members"))
+    }
+  }
+
+  distances
+}
+
+test "the strangers come closer to the family on each evening from Wednesday" {
+  week = Evening.all.map(distances_on)
+  least = week.filter_map(distances => distances.min())
+  expect least[..2] == [300, 300] and least[3..] == [149, 100]
+
+  // Wednesday's least takes two traits landing exactly on one member's, which is too rare to see.
+  expect 200 <= least[2] < 210
+
+  totals = week.map(distances => distances.sum())
+  expect min(totals[0], totals[1]) > totals[2] > totals[3] > totals[4]
+}
+
 // There are 495 ways to place four strangers among twelve visits, so each should come up about 20
 // times in 9,900 evenings.
-test "the strangers' places are evenly spread over every possible order" {
+test "the strangers' places are evenly spread over every possible order, on each evening" {
   set_time_limit(120s)
+  evening = Evening.all[each(0..5)]
   var times_seen = Map<List<Bool>, Int>()
   for seed in 0..9900 {
-    times_seen.get_or_insert(visits_on(:tuesday, seed).map(visit => visit.is_stranger()), 0) += 1
+    times_seen.get_or_insert(visits_on(evening, seed).map(visit => visit.is_stranger()), 0) += 1
   }
 
   expect times_seen.size == 495

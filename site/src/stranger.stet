@@ -16,9 +16,23 @@ spec fn can_be_told_apart(a: Gait, b: Gait) -> Bool {
     or (a.scuff - b.scuff).abs() >= 65
 }
 
+// In how many traits two walks differ by the minimum.
+spec fn clear_differences(a: Gait, b: Gait) -> Int {
+  (if (a.pace - b.pace).abs() >= 110 { 1 } else { 0 })
+    + (if (a.unevenness - b.unevenness).abs() >= 40 { 1 } else { 0 })
+    + (if (a.roll - b.roll).abs() >= 40 { 1 } else { 0 })
+    + (if (a.scuff - b.scuff).abs() >= 65 { 1 } else { 0 })
+}
+
+// The walk differs clearly from the nearest member's in just this many traits.
+pub spec fn is_apart_by(traits: Int, gait: Gait, household: Household) -> Bool {
+  (every member in Member.all { clear_differences(gait, household.gait_of(member)) >= traits })
+    and any member in Member.all { clear_differences(gait, household.gait_of(member)) == traits }
+}
+
 // How many traits a stranger changes, and by at least how many half notches.
 pub table Likeness | changed_traits: Int | half_notches: Int {
-  distant          | 3                   | 3
+  distant          | 3                   | 2
   similar          | 2                   | 3
   close            | 1                   | 3
   uncanny          | 1                   | 2
@@ -35,7 +49,9 @@ pub fn invent(
   edit rng: Rng,
 ) -> Gait {
   claim is_strange(result, household)
+  claim is_apart_by(likeness.changed_traits, result, household)
 
+  if likeness == :distant { return patch_together(household, model, tell, edit rng) }
   original = household.gait_of(model)
   Gait {
     pace: vary(original, :pace, tell, likeness, edit rng),
@@ -43,6 +59,33 @@ pub fn invent(
     roll: vary(original, :roll, tell, likeness, edit rng),
     scuff: vary(original, :scuff, tell, likeness, edit rng),
   }
+}
+
+// Takes one trait from each member, and so differs from each in the other three. Three traits that
+// were only moved away from the model's could all land beside someone else's.
+fn patch_together(household: Household, model: Member, tell: Trait, edit rng: Rng) -> Gait {
+  claim every member in Member.all { clear_differences(result, household.gait_of(member)) == 3 }
+
+  lenders = line_up(model, (Int(tell) + 3) % 4, edit rng)
+  Gait {
+    pace: household.gait_of(lenders[0]).pace,
+    unevenness: household.gait_of(lenders[1]).unevenness,
+    roll: household.gait_of(lenders[2]).roll,
+    scuff: household.gait_of(lenders[3]).scuff,
+  }
+}
+
+// The family in a random order, but for `model`, who stands at `place`.
+fn line_up(model: Member, place: Int, edit rng: Rng) -> List<Member> {
+  claim result.size == 4
+  claim every later in 0..4 {
+    every earlier in 0..later { result[earlier] != result[later] }
+  }
+
+  var members: List<Member> = [:gran, :mother, :father, :child]
+  rng.shuffle(edit members)
+  members.swap(members.find(model) else panic("everyone is in the line"), place)
+  members
 }
 
 fn vary(original: Gait, quality: Trait, tell: Trait, likeness: Likeness, edit rng: Rng) -> Int {

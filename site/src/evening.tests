@@ -1,4 +1,5 @@
 import random
+import ./visit { Answer }
 
 fn visits_on(evening: Evening, seed: Int) -> List<Visit> {
   var rng = random.new(seed)
@@ -29,6 +30,101 @@ test "floors change from Wednesday, and bags come from Thursday" {
   visits = visits_on(evening, 1) + visits_on(evening, 2) + visits_on(evening, 3)
   expect Set.of(visits.map(visit => visit.setting.floor)).size == floors
   expect Set.of(visits.map(visit => visit.setting.bag)).size == bags
+}
+
+// Expects `kinds` different values, each within four standard deviations of an equal share.
+fn expect_even<T: Key + Copy + Owned>(values: [T], kinds: Int) {
+  var times_seen = Map<T, Int>()
+  for value in values { times_seen.get_or_insert(value, 0) += 1 }
+  expect times_seen.size == kinds
+
+  share = F64(values.size) / F64(kinds)
+  for _, times in times_seen { expect (F64(times) - share).abs() < 4.0 * share.sqrt() }
+}
+
+fn many_draws_of(evening: Evening) -> List<List<Visit>> {
+  List.filled_by(3000, seed => visits_on(evening, seed))
+}
+
+test "every floor and bag is as likely for a stranger as for each member, in any shoes" {
+  (evening, kinds) = each(
+    (Evening.monday, 1),
+    (Evening.tuesday, 1),
+    (Evening.wednesday, 3),
+    (Evening.thursday, 9),
+    (Evening.friday, 9),
+  )
+  var drawn = Map<(Answer, Shoes), List<(Floor, Bag)>>()
+  for visit in many_draws_of(evening).flat_map(visits => visits) {
+    Setting { shoes, floor, bag } = visit.setting
+    drawn.get_or_insert((visit.right_answer(), shoes), []).push((floor, bag))
+  }
+
+  for _, floors_and_bags in drawn { expect_even(floors_and_bags, kinds) }
+}
+
+test "one stranger's floor and bag say nothing of the next one's" {
+  (evening, kinds) = each((Evening.wednesday, 3), (Evening.thursday, 9), (Evening.friday, 9))
+  pairs = many_draws_of(evening).map(visits => {
+    strangers = visits.filter(visit => visit.is_stranger())
+    strangers[..2].map(visit => (visit.setting.floor, visit.setting.bag))
+  })
+
+  expect_even(pairs, kinds * kinds)
+}
+
+test "neither the strangers nor the family favor one of the house's pairs, or one of the new" {
+  evening = Evening.all[each(0..5)]
+  is_stranger = each(true, false)
+  worn = many_draws_of(evening)
+    .flat_map(visits => visits.filter(visit => visit.is_stranger() == is_stranger))
+    .map(visit => visit.setting.shoes)
+  expect_even(worn.filter(shoes => shoes is not :clogs | :wellies), 4)
+
+  has_no_new_shoes = evening == if is_stranger { Evening.friday } else { Evening.monday }
+  expect_even(
+    worn.filter(shoes => shoes is :clogs | :wellies),
+    if has_no_new_shoes { 0 } else { 2 },
+  )
+}
+
+test "a walk's place in the evening says nothing of which member it is, or whose shoes they wear" {
+  draws = many_draws_of(Evening.all[each(0..5)])
+  var places = Map<(Answer, Answer), List<Int>>()
+  for visits in draws {
+    for place, visit in visits {
+      places.get_or_insert((visit.right_answer(), visit.answer_by_shoes()), []).push(place)
+    }
+  }
+
+  for _, seen in places { expect_even(seen, 12) }
+}
+
+test "the family wear their own shoes, one another's and new ones as each evening says" (
+  seed: u32,
+) {
+  mixes = Evening.all.map(evening => {
+    family = visits_on(evening, seed).filter(visit => not visit.is_stranger())
+    own = family.count(visit => visit.answer_by_shoes() == visit.right_answer())
+    new = family.count(visit => visit.answer_by_shoes() == :bark)
+    (own, family.size - own - new, new)
+  })
+
+  expect mixes == [(5, 3, 0), (2, 4, 2), (2, 4, 2), (2, 4, 2), (0, 6, 2)]
+}
+
+test "on Thursday and Friday, each trait is all that gives one of the strangers away" (seed: u32) {
+  var rng = random.new(seed), tells = Set<Trait>()
+  household = Household(:okafor, edit rng)
+  for visit in each(Evening.thursday, Evening.friday).draw_visits(household, edit rng) {
+    :stranger(gait) = visit.walker else continue
+    for member in Member.all {
+      changed = Trait.all.filter(it => gait.get(it) != household.gait_of(member).get(it))
+      if changed is [tell] { tells.add(tell) }
+    }
+  }
+
+  expect tells.size == 4
 }
 
 test "no stranger wears the shoes of the member they walk most like" (evening: Evening, seed: u32) {

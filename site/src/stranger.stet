@@ -111,9 +111,11 @@ fn move_away(quality: Trait, value: Int, distance: Int, edit rng: Rng) -> Int {
 pub data Resemblance { member: Member, tell: Trait, is_more: Bool }
 
 pub fn resemblance(gait: Gait, household: Household) -> Resemblance {
-  member = Member.all.min_by(
-    each => Trait.all.sum(quality => percent_of_notch(gait, household.gait_of(each), quality))
-  ) else panic("a household has members")
+  // A tie goes to the quicker walker. If it went to the first, strangers would shun her shoes.
+  member = Member.all.min_by(each => {
+    own = household.gait_of(each)
+    (Trait.all.sum(quality => percent_of_notch(gait, own, quality)), own.pace)
+  }) else panic("a household has members")
 
   closest = household.gait_of(member)
   tell = Trait.all.max_by(quality => percent_of_notch(gait, closest, quality))

@@ -37,8 +37,9 @@ A walk's timing signature is four times. The family's are dealt at random.
 
 **Shoes, floors and bags never change a timing signature.** It's proved that the list of heels, toes
 and scuffs to play depends on the signature alone, that any three steps carry the whole signature,
-and that one step's toe is down before the next step's scuff. Turning that list into sound is only
-tested. For two extreme walks in all 54 settings, the test finds each heel and toe in the samples
+and that one step's toe is down before the next step's scuff. It's also proved that, in any setting,
+each of them is added to the track once, at its time, and a scuff for its whole length. That they
+can be heard there is only tested. For two extreme walks in all 54 settings, the test finds each heel and toe in the samples
 within 2 ms of its time. Another checks a scuff's length in all shoes and on all floors.
 
 **Every stranger differs from every family member by the minimum in at least one trait.** This is

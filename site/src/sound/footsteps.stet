@@ -35,6 +35,16 @@ pub fn cues(gait: Gait) -> List<Cue> {
 pub fn walk_length(gait: Gait) -> Int { gait.footfall(step_count - 1).toe_at + 600 }
 
 pub fn render(gait: Gait, setting: Setting) -> Track {
+  // Whatever the setting, the gait's cues are all played, once each and just as they are.
+  claim before play_cue(_, cue, _, _) { cues(gait).get(play_cue.calls.size) == cue }
+  claim play_cue.calls.size == 3 * step_count
+  claim never uses strike except [play_cue]
+  claim never uses Track.rub except [play_cue]
+  claim never uses Track.add except [play_cue, add_bag]
+
+  // The last toe isn't cut off.
+  claim result.length() >= gait.footfall(step_count - 1).toe_at + 500
+
   // The seed is fixed, so that a walk sounds the same when it's heard again.
   var track = Track(walk_length(gait)), rng = random.new(1)
   for cue in cues(gait) { play_cue(edit track, cue, setting, edit rng) }
@@ -47,6 +57,14 @@ pub fn render(gait: Gait, setting: Setting) -> Track {
 }
 
 fn play_cue(edit track: Track, cue: Cue, setting: Setting, edit rng: Rng) {
+  // Whatever the setting, each of a cue's noises starts on the cue, and a scuff lasts its length.
+  claim before Track.add(_, at, length, _) {
+    at == cue.at and (cue.stroke is :heel | :toe or cue.stroke == :drag(length))
+  }
+
+  claim strike.calls.size == if cue.stroke is :drag(_) { 0 } else { 1 }
+  claim Track.rub.calls.size == if cue.stroke is :drag(_) { 1 } else { 0 }
+
   // The steps grow louder as they come nearer, and no two are quite alike in force or pitch.
   nearness = 0.45 + 0.55 * F64(cue.step) / F64(step_count - 1)
   force = nearness * (0.92 + 0.16 * rng.float())

@@ -16,6 +16,13 @@ pub fn Track.length(self) -> Int { @samples.size / samples_per_ms }
 
 // Adds a sound whose wave is given by the time since it began. It's cut off where the track ends.
 pub fn Track.add(edit self, at: Int, length: Int, wave: fn(F64) -> F64) {
+  // No sample outside that stretch of time is touched.
+  claim @samples.size == (old @samples).size
+  claim every i in 0..@samples.size {
+    at * sample_rate <= 1000 * i < (at + length) * sample_rate
+      or identical(@samples[i], (old @samples)[i])
+  }
+
   start = at * samples_per_ms
   for i in start..min(start + length * samples_per_ms, @samples.size) {
     @samples[i] += F32(wave(F64(i - start) / F64(samples_per_ms)))

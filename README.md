@@ -39,8 +39,8 @@ A walk's timing signature is four times. The family's are dealt at random.
 and scuffs to play depends on the signature alone, that any three steps carry the whole signature,
 and that one step's toe is down before the next step's scuff. It's also proved that, in any setting,
 each of them is added to the track once, at its time, and a scuff for its whole length. That they
-can be heard there is only tested. For two extreme walks in all 54 settings, the test finds each heel and toe in the samples
-within 2 ms of its time. Another checks a scuff's length in all shoes and on all floors.
+can be heard there is only tested. The tests find each heel and toe in the samples within 2 ms of its
+time, and each scuff within 10 ms, for four walks in all 54 settings and for generated walks.
 
 **Every stranger differs from every family member by the minimum in at least one trait.** This is
 proved of every evening that can be drawn or loaded. So is it that any two members differ by the

@@ -1,4 +1,5 @@
 import ../setting { Floor, Shoes }
+import ./track { samples_per_ms }
 
 // The tightest walk there is, and one that's slow and plain. The times that they should strike at
 // are worked out by hand.
@@ -41,6 +42,74 @@ test "a scuff is heard for its whole length and no longer, in all shoes and on a
       for heel in slow_heels {
         expect levels[heel / 10 - 14] < 0.005
         expect levels[heel / 10 - 13..heel / 10].all(level => level > 0.005)
+      }
+    }
+  }
+}
+
+// Worked out from the README's table, and not by `footfall`.
+fn heels_of(gait: Gait) -> List<Int> {
+  List.filled_by(10, step => 500 + step * gait.pace + step % 2 * gait.unevenness)
+}
+
+// The most that two tracks differ by between two times.
+fn difference(a: Track, b: Track, from: Int, to: Int) -> F64 {
+  var most = 0.0
+  for i in from * samples_per_ms..to * samples_per_ms {
+    most = max(most, F64(a.samples[i] - b.samples[i]).abs())
+  }
+
+  most
+}
+
+fn expect_signature_is_heard(gait: Gait, setting: Setting) {
+  heard = render(gait, setting)
+  expect_strikes(heard.outline(1), heels_of(gait), gait.roll)
+
+  // A bag can be louder than a scuff, so the scuff is what's missing from the same walk without
+  // one.
+  smooth = render(Gait { ..gait, scuff: 0 }, setting)
+  for heel in heels_of(gait) {
+    start = heel - gait.scuff
+    expect difference(heard, smooth, start - 10, start) < 0.005
+    for at in start..=heel - 10 by 5 { expect difference(heard, smooth, at, at + 10) > 0.005 }
+  }
+}
+
+// Between them, these have every value that a member of a family can have of each trait.
+const notched = [
+  Gait { pace: 500, unevenness: 40, roll: 125, scuff: 65 },
+  Gait { pace: 610, unevenness: 120, roll: 85, scuff: 130 },
+  Gait { pace: 720, unevenness: 0, roll: 165, scuff: 195 },
+  Gait { pace: 830, unevenness: 80, roll: 45, scuff: 0 },
+]
+
+test "each notch of each trait is heard in all shoes, on all floors, with any bag" {
+  set_time_limit(120s)
+  gait = notched[each(0..4)]
+  for shoes in Shoes.all {
+    for floor in Floor.all {
+      for bag in Bag.all {
+        expect_signature_is_heard(gait, Setting { shoes, floor, bag })
+      }
+    }
+  }
+}
+
+test "any walk's signature is heard in any setting" (gait: Gait, setting: Setting) {
+  set_time_limit(120s)
+  expect_signature_is_heard(gait, setting)
+}
+
+test "no shoe or floor makes a noise between steps that could pass for a toe" {
+  set_time_limit(120s)
+  for shoes in Shoes.all {
+    for floor in Floor.all {
+      levels = render(slow, Setting { shoes, floor }).outline(1)
+      for heel in slow_heels {
+        toe = levels[heel + 165..heel + 185].max() else panic("that's 20 levels")
+        between = levels[heel + 60..heel + 165] + levels[heel + 225..heel + 760]
+        expect between.all(level => level < toe / 3.0)
       }
     }
   }

@@ -8,10 +8,11 @@ const hurried_heels = [500, 1120, 1500, 2120, 2500, 3120, 3500, 4120, 4500, 5120
 const slow = Gait { pace: 830, unevenness: 0, roll: 165, scuff: 0 }
 const slow_heels = [500, 1330, 2160, 2990, 3820, 4650, 5480, 6310, 7140, 7970]
 
-// The millisecond within 20 of `near` at which the sound jumps the most.
+// The millisecond within 20 of `near` at which the sound jumps the most. Over less than 6 ms, a
+// swell in a strike's noise can outweigh its start.
 fn onset_near(levels: [F64], near: Int) -> Int {
   moments = List.filled_by(41, i => near - 20 + i)
-  moments.max_by(at => levels[at..at + 4].sum() - levels[at - 4..at].sum()) else panic("no moments")
+  moments.max_by(at => levels[at..at + 6].sum() - levels[at - 6..at].sum()) else panic("no moments")
 }
 
 fn expect_strikes(levels: [F64], heels: [Int], roll: Int) {
@@ -99,6 +100,17 @@ test "each notch of each trait is heard in all shoes, on all floors, with any ba
 test "any walk's signature is heard in any setting" (gait: Gait, setting: Setting) {
   set_time_limit(120s)
   expect_signature_is_heard(gait, setting)
+}
+
+test "soft shoes on carpet are on time, though they take a few milliseconds to swell" {
+  expect_signature_is_heard(
+    Gait { pace: 720, unevenness: 40, roll: 165, scuff: 0 },
+    Setting { shoes: :slippers, floor: :carpet },
+  )
+  expect_signature_is_heard(
+    Gait { pace: 722, unevenness: 0, roll: 110, scuff: 0 },
+    Setting { shoes: :wellies, floor: :carpet, bag: :groceries },
+  )
 }
 
 test "no shoe or floor makes a noise between steps that could pass for a toe" {

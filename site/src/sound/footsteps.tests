@@ -8,11 +8,13 @@ const hurried_heels = [500, 1120, 1500, 2120, 2500, 3120, 3500, 4120, 4500, 5120
 const slow = Gait { pace: 830, unevenness: 0, roll: 165, scuff: 0 }
 const slow_heels = [500, 1330, 2160, 2990, 3820, 4650, 5480, 6310, 7140, 7970]
 
-// The millisecond within 20 of `near` at which the sound jumps the most. Over less than 6 ms, a
-// swell in a strike's noise can outweigh its start.
+// The millisecond within 20 of `near` at which the sound jumps the most. It takes several spans,
+// since a short one is fooled by a swell within a strike, and a long one by a bag just before it.
 fn onset_near(levels: [F64], near: Int) -> Int {
   moments = List.filled_by(41, i => near - 20 + i)
-  moments.max_by(at => levels[at..at + 6].sum() - levels[at - 6..at].sum()) else panic("no moments")
+  moments.max_by(
+    at => [3, 6].sum(span => levels[at..at + span].sum() - levels[at - span..at].sum())
+  ) else panic("no moments")
 }
 
 fn expect_strikes(levels: [F64], heels: [Int], roll: Int) {
@@ -108,8 +110,19 @@ test "soft shoes on carpet are on time, though they take a few milliseconds to s
     Setting { shoes: :slippers, floor: :carpet },
   )
   expect_signature_is_heard(
+    Gait { pace: 720, unevenness: 40, roll: 165, scuff: 65 },
+    Setting { shoes: :slippers, floor: :carpet, bag: :bottles },
+  )
+  expect_signature_is_heard(
     Gait { pace: 722, unevenness: 0, roll: 110, scuff: 0 },
     Setting { shoes: :wellies, floor: :carpet, bag: :groceries },
+  )
+}
+
+test "a click is on time, though the bag crackles just before it" {
+  expect_signature_is_heard(
+    Gait { pace: 500, unevenness: 0, roll: 165, scuff: 0 },
+    Setting { shoes: :heels, floor: :carpet, bag: :groceries },
   )
 }
 

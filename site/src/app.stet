@@ -9,12 +9,17 @@ import ./panels/tonight { Tonight }
 import ./panels/week { Week }
 import ./picture/scene { Scene }
 import ./session { Screen }
+import ./sound/footsteps
 import ./sound/speaker { BrowserSpeaker, Speaker }
+import ./stage
 
 with Speaker = BrowserSpeaker {}
 
 // A week's results are never forgotten without asking.
 claim before session.move_house() { dialog.confirm returned true }
+
+// Every walk that's heard goes through stage.play, and so has its claims.
+claim never uses footsteps.render except [stage.play]
 
 view Page() {
   <div class="app dark" on.keydown={keys.press(event)}>

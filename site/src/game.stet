@@ -15,6 +15,8 @@ pub type Game {
   claim every evening, block in @blocks {
     block.household == @household and block.evening == evening
   }
+  // Nothing that happens in a game changes how the family walks.
+  claim every method { @household == old @household }
 
 pub Game is Json
 
@@ -23,7 +25,11 @@ pub fn Game.new(family: Family, seed: u64) -> Game {
   Game { household: Household(family, edit rng), met: Set(), blocks: Map() }
 }
 
-pub fn Game.meet(edit self, member: Member) { @met.add(member) }
+pub fn Game.meet(edit self, member: Member) {
+  claim identical(@blocks, old @blocks)
+
+  @met.add(member)
+}
 
 pub fn Game.has_met_everyone(self) -> Bool { Member.all.all(member => @met.has(member)) }
 
@@ -37,6 +43,15 @@ pub fn Game.finished_block(self, evening: Evening) -> read Block? {
 // Draws new visits for the evening, in place of any that it had. It does nothing until the whole
 // family has been met.
 pub fn Game.begin(edit self, evening: Evening, seed: u64) {
+  claim every other: Evening {
+    other == evening or @blocks.get(other) == (old @blocks).get(other)
+  }
+
+  claim before Block.new(_, _, rng) { rng == random.new(seed) }
+  claim if @has_met_everyone() {
+    any Block.new returned drawn { @blocks.get(evening) == drawn }
+  }
+
   if not @has_met_everyone() { return }
   var rng = random.new(seed)
   @blocks[evening] = Block(@household, evening, edit rng)
@@ -44,6 +59,17 @@ pub fn Game.begin(edit self, evening: Evening, seed: u64) {
 
 // Returns false if that visit isn't the one that's waiting.
 pub fn Game.answer(edit self, evening: Evening, position: Int, answer: Answer) -> Bool {
+  claim every other: Evening {
+    other == evening or @blocks.get(other) == (old @blocks).get(other)
+  }
+
+  claim if (old @blocks).get(evening) is some(was) {
+    @blocks.get(evening) is some(now)
+      and now.visits == was.visits
+      and now.answers == (if result { was.answers + [answer] } else { was.answers })
+      and result == (position == was.answers.size and position < 12)
+  }
+
   if edit @blocks.get(evening) is some(block) { block.answer(position, answer) } else { false }
 }
 

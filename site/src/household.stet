@@ -80,4 +80,14 @@ fn deal(quality: Trait, edit rng: Rng) -> List<Int> {
 
 pub fn Household.gait_of(self, member: Member) -> Gait { @gaits[Int(member)] }
 
+// The minimum amounts are written out here, so that a change to a notch can't shrink them.
+pub proof fn members_differ_in_every_trait(household: Household, one: Member, other: Member) {
+  require one != other
+
+  spec a = household.gait_of(one)
+  spec b = household.gait_of(other)
+  claim (a.pace - b.pace).abs() >= 110 and (a.unevenness - b.unevenness).abs() >= 40
+  claim (a.roll - b.roll).abs() >= 40 and (a.scuff - b.scuff).abs() >= 65
+}
+
 pub fn Household.name_of(self, member: Member) -> Str { @family.name_of(member) }

@@ -24,6 +24,17 @@ pub var has_no_sound = false
 pub live is_walking = walk.running
 
 pub fn play(take next: Show) {
+  // The speaker is given this walker's own walk, whatever they wear and whether or not it's dark.
+  claim before footsteps.render(gait, setting) {
+    gait == next.visit.walker.gait(next.household) and setting == next.visit.setting
+  }
+
+  claim before Speaker.play(samples) {
+    last footsteps.render returned track and identical(samples, track.samples)
+  }
+
+  claim Speaker.play.calls.size == 1
+
   gait = next.visit.walker.gait(next.household)
   track = footsteps.render(gait, next.visit.setting)
   @show = next

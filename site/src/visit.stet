@@ -11,15 +11,28 @@ pub data Visit { walker: Walker, setting: Setting }
 pub type Answer = name(Member) | bark
 
 pub fn Walker.gait(self, household: Household) -> Gait {
+  claim every member: Member {
+    if self == :member(member) { result == household.gait_of(member) }
+  }
+
+  claim if self is :stranger(gait) { result == gait }
+
   match self {
     :member(member) => household.gait_of(member)
     :stranger(gait) => gait
   }
 }
 
-pub fn Visit.is_stranger(self) -> Bool { @walker is :stranger(_) }
+pub fn Visit.is_stranger(self) -> Bool {
+  claim result == every member in Member.all { @walker != :member(member) }
+
+  @walker is :stranger(_)
+}
 
 pub fn Visit.right_answer(self) -> Answer {
+  claim (result == :bark) == @is_stranger()
+  claim if result is :name(member) { @walker == :member(member) }
+
   match @walker {
     :member(member) => :name(member)
     :stranger(_) => :bark
@@ -28,5 +41,9 @@ pub fn Visit.right_answer(self) -> Answer {
 
 // What a dog who had learned nothing but the shoes would say.
 pub fn Visit.answer_by_shoes(self) -> Answer {
+  claim every member: Member {
+    (result == :name(member)) == (member.usual_shoes == @setting.shoes)
+  }
+
   if owner_of(@setting.shoes) is some(owner) { :name(owner) } else { :bark }
 }

@@ -62,6 +62,9 @@ pub fn Attempt.reaction(self) -> Reaction {
     @visit.walker == :member(member) and @answer == :name(member)
   }
 
+  // What the dog shows is what's scored.
+  claim (result is :thump | :proud) == @is_right()
+
   match (@visit.walker, @answer) {
     (:member(member), :name(named)) => if member == named { :thump } else { :puzzled }
     (:member(_), :bark) => :sheepish

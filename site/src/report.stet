@@ -75,10 +75,22 @@ pub fn weigh(attempts: [Attempt]) -> Evidence {
 pub type Verdict = rhythm | nearly | shoes | unsure
 
 pub fn Evidence.verdict(self) -> Verdict {
+  // It takes two thirds to have learned the rhythm, and more than half to have learned the shoes.
+  claim (result == :rhythm) == (@walk > 0 and @walk >= 2 * (@shoes + @neither))
+  claim (result == :shoes) == (@shoes > @walk + @neither)
+
   if @total() == 0 { return :unsure }
   if 3 * @walk >= 2 * @total() { return :rhythm }
   if 2 * @shoes > @total() { return :shoes }
   if 2 * @walk >= @total() and @walk > @shoes { :nearly } else { :unsure }
+}
+
+// The shoes mislead just when a member isn't in their own, or a stranger is in a member's.
+pub proof fn shoes_mislead_on_the_wrong_feet(visit: Visit) {
+  claim shoes_mislead(visit) == match visit.walker {
+    :member(member) => visit.setting.shoes != member.usual_shoes
+    :stranger(_) => visit.setting.shoes is :slippers | :heels | :boots | :sneakers
+  }
 }
 
 // The verdict is never unjust to a dog who knew every walk, and never flatters one who went by the

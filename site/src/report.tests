@@ -39,6 +39,7 @@ expect Evidence { walk: 5, shoes: 4, neither: 0 }.verdict() == :nearly
 expect Evidence { walk: 6, shoes: 6, neither: 0 }.verdict() == :unsure
 expect Evidence { walk: 4, shoes: 5, neither: 0 }.verdict() == :shoes
 expect Evidence { walk: 4, shoes: 0, neither: 5 }.verdict() == :unsure
+expect Evidence { walk: 6, shoes: 5, neither: 1 }.verdict() == :nearly
 expect weigh([]).verdict() == :unsure
 
 test "giving one answer all evening is never taken for knowing the walks" (

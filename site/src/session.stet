@@ -1,5 +1,6 @@
 // The saved game, and where the player is in it.
 import storage
+import ./block { Block }
 import ./evening { Evening }
 import ./game { Game }
 import ./household { Member }
@@ -47,9 +48,19 @@ pub fn watch(visit: Visit) { stage.play(Show { visit, household: @progress.house
 // Starts the evening with new visits.
 pub fn begin(evening: Evening) {
   seed = fresh_seed()
-  @saved.change(it => it.begin(evening, seed))
-  listen(evening)
+  seen = block_as_seen(evening)
+  has_begun = @saved.change(it => {
+    if it.block(evening) != seen { return false }
+    it.begin(evening, seed)
+    true
+  })
+
+  if has_begun { listen(evening) } else { open(@screen) }
 }
+
+// A tab that the browser has frozen misses what other tabs save. So an evening is only changed if
+// what's saved of it is still this.
+fn block_as_seen(evening: Evening) -> Block? { @progress.block(evening) }
 
 pub fn try_again(evening: Evening) {
   if not settle.running { begin(evening) }
@@ -66,7 +77,9 @@ pub fn listen(evening: Evening) {
 pub fn answer(evening: Evening, given: Answer) {
   :listening(position) = @phase else return
   if settle.running { return }
-  if not @saved.change(it => it.answer(evening, position, given)) { return open(@screen) }
+  seen = block_as_seen(evening)
+  is_taken = @saved.change(it => it.block(evening) == seen and it.answer(evening, position, given))
+  if not is_taken { return open(@screen) }
 
   block = @progress.block(evening) else return
   enter(:revealed(position))

@@ -1,3 +1,4 @@
+import json
 import test_tabs { css, open_tab, role, wait }
 import ../helpers {
   FakeSpeaker, begin, button_for, drawn_gait, give, go_on, meet_everyone, mood, saved_game,
@@ -54,6 +55,7 @@ test "a mistake is named, and the two walks can be compared in the same shoes" {
     if walker == "Ada" {
       give(tab, :bark)
       expect tab.is_visible("Oh dear. You barked at Ada.") and mood(tab) == "sheepish"
+      expect Speaker.heard == dog_sounds.render(:sheepish).samples
     } else {
       give(tab, :name(:mother))
       expect (tab.texts(css(".outcome h3")), mood(tab))
@@ -63,6 +65,9 @@ test "a mistake is named, and the two walks can be compared in the same shoes" {
           (["That was {walker}, not Ada."], "puzzled")
         }
 
+      expect Speaker.heard
+        == dog_sounds.render(if visit.is_stranger() { :startled } else { :puzzled }).samples
+      expect tab.count(css(".room.open")) == if visit.is_stranger() { 0 } else { 1 }
       expect tab.has_text(css(".outcome"), "fooled") == (visit.setting.shoes == :heels)
       if visit.walker is :stranger(gait) {
         expect tab.has_text(css(".outcome"), words.giveaway(gait, household))
@@ -150,4 +155,66 @@ test "with the sound shown, a walk can be read in the dark without naming the wa
   tab.reload()
   _ = begin(tab, :monday)
   expect tab.is_checked("Show the sound") and tab.count(css(".trace")) == 1
+}
+
+test "in the dark, the page reads the same whoever is on the stairs" {
+  set_time_limit(120s)
+  tab = meet_everyone()
+  var screens = Set<Text>()
+  for position, _ in begin(tab, :thursday) {
+    screens.add(tab.screen().replace("Walk {position + 1} of", "Walk N of"))
+    expect mood(tab) == "listening" and tab.count(css(".scene .lit, .room.open")) == 0
+    give(tab, :bark)
+    expect tab.count(css(".scene .lit")) == 2
+    go_on(tab)
+  }
+
+  expect screens.size == 1
+}
+
+test "each evening's introduction says how close its strangers are" {
+  tab = meet_everyone()
+  for (day, promise) in [
+    ("Mon", "the strangers walk quite differently"),
+    ("Wed", "The strangers walk a little more like family"),
+    ("Thu", "just like one of the family, except for one thing"),
+    ("Fri", "wrong in only one way, which may be slight"),
+  ] {
+    tab.click(day)
+    expect tab.has_text(css("section.panel"), promise)
+  }
+}
+
+test "the strangers' places can't be learned by starting an evening again" {
+  tab = meet_everyone()
+  reloads = each(true, false)
+  var orders = Set<List<Bool>>()
+  for _ in 0..8 {
+    orders.add(begin(tab, :friday).map(visit => visit.is_stranger()))
+    if reloads { tab.reload() } else { tab.click("Family") }
+  }
+
+  // Of eight fair draws from 495, two are alike about one time in eighteen.
+  expect orders.size >= 7
+}
+
+test "a tab that missed a new draw doesn't answer a walk that it never played" {
+  tab = meet_everyone()
+  _ = begin(tab, :monday)
+  var elsewhere = saved_game(tab)
+  elsewhere.begin(:monday, 1)
+  tab.store(:local, "footsteps", json.encode(elsewhere), is_heard: false)
+  give(tab, :bark)
+  expect saved_game(tab) == elsewhere and tab.is_visible("Prick up your ears")
+}
+
+test "a tab that missed some answers doesn't wipe them by starting the evening" {
+  tab = meet_everyone()
+  tab.click("Mon")
+  var elsewhere = saved_game(tab)
+  elsewhere.begin(:monday, 1)
+  expect elsewhere.answer(:monday, 0, :bark)
+  tab.store(:local, "footsteps", json.encode(elsewhere), is_heard: false)
+  tab.click("Prick up your ears")
+  expect saved_game(tab) == elsewhere and tab.is_visible("Carry on from walk 2")
 }

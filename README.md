@@ -7,6 +7,7 @@ It's written in Stet, whose pages are experimental. It has been tried only in Ch
 
     stet run --watch    # serves it at http://127.0.0.1:8080, and needs Node 22.15 or later
     stet test           # runs the tests, some of them in Chromium
+    stet test --scripts # also records the real sound, with `chromium` on PATH or CHROME_PATH set
     stet prove          # proves the claims
 
 ## How to play
@@ -35,42 +36,65 @@ A walk's timing signature is four times. The family's are dealt at random.
 | Heel to toe | the time from a heel to its toe | 45 to 165 ms | 40 ms |
 | Scuff | how long the sole drags before it lands | 0 to 195 ms | 65 ms |
 
-**Shoes, floors and bags never change a timing signature.** It's proved that the list of heels, toes
-and scuffs to play depends on the signature alone, that any three steps carry the whole signature,
-and that one step's toe is down before the next step's scuff. It's also proved that, in any setting,
-each of them is added to the track once, at its time, and a scuff for its whole length. That they
-can be heard there is only tested. The tests find each heel and toe in the samples within 2 ms of its
-time, and each scuff within 10 ms, for four walks in all 54 settings and for generated walks.
+Each proof is about the calls that return, so that nothing panics is only tested.
 
-**Every stranger differs from every family member by the minimum in at least one trait.** This is
-proved of every evening that can be drawn or loaded. So is it that any two members differ by the
-minimum in all four traits.
+**Shoes, floors and bags never change a timing signature.**
+- Proved: the times of the heels, toes and scuffs depend on the signature alone, any three steps
+  carry all of it, and one step's toe is down before the next step's scuff.
+- Proved: in any setting, each of them is added to the track once, at its time, and a scuff for its
+  whole length. The track that goes to the speaker is of that walker's own signature, and nothing in
+  a game changes a member's.
+- Only tested: that they can be heard there, since the proofs say nothing of a noise's shape or
+  loudness, the echo or the bag. The tests find each heel and toe in the samples within 2 ms, and each
+  scuff within 10 ms. They try every notch of every trait in all 54 settings, and generated walks.
+- Only tested: Web Audio. site/test/speaker.mjs records the built page's output in Chromium. It checks
+  one walk's timing and loudness, and that a walk stops, gives way to the next, and is heard after the
+  browser has suspended the sound.
 
-**The strangers come closer as the week goes on.** It's proved that each differs from the nearest
-member by the minimum in three traits on Monday and Tuesday, two on Wednesday, and one after that.
+**Every stranger differs from every family member by the minimum in at least one trait.**
+- Proved, of every evening that can be drawn or loaded. So is it that any two members differ by the
+  minimum in all four traits.
+- Proved, of every evening that's drawn: each stranger differs by the minimum from everyone in at
+  least three traits on Monday and Tuesday, two on Wednesday and one after that, and from somebody in
+  just that many. A saved evening isn't held to this, so that older saves still load.
+- Only tested: that on Thursday and Friday the other three traits are exactly a member's, and that
+  Friday's one difference can be slighter than Thursday's.
 
-**Every evening has twelve walks, and exactly four are strangers.** This is proved too, and so
-is it that their order comes straight from a shuffle. That it's unpredictable is only tested: over
-9,900 draws of each evening, all 495 placings come up about equally often.
-You're told that there are four, so counting can still give away an evening's last few.
+**Every evening has twelve walks, and exactly four are strangers, in an unpredictable order.**
+- Proved: the counts, of every evening that can be drawn or loaded, and that a new evening's order
+  comes straight from a shuffle.
+- Only tested: that over 9,900 draws of each evening, all 495 placings come up about equally often,
+  and that starting again gives a new one.
+- Only tested: that each floor, bag and place in the order is as likely for a stranger as for each
+  member.
+- Two things besides the walk can give a stranger away. You're told that there are four, so you can
+  count. And each evening's mix of shoes is fixed, so unfamiliar shoes are always a stranger's on
+  Monday, and always a member's on Friday.
 
 These are also proved:
-- Each walk takes one answer, in its turn, and answering never changes the walks.
-- The dog's reaction is a tail thump exactly when a family member was named correctly.
-- Given any walks with misleading shoes, all right answers get the verdict "rhythm", and answers that
-  all follow the shoes get "shoes". Neither verdict is given unless that clue was followed more often
-  than the other. Working out which answer the shoes suggest is only tested.
-- The page moves to a new family only after a yes.
+- Each walk takes one answer, in its turn, and answering never changes the walks. Starting or
+  answering one evening leaves the others as they were.
+- The dog's reaction is a tail thump exactly when a family member was named correctly. How that
+  sounds and looks is only tested.
+- The shoes mislead just when a member isn't in their own, or a stranger is in a member's. The verdict
+  is "rhythm" just when there are such walks and at least two thirds of them were answered rightly,
+  and "shoes" just when more than half were answered by the shoes.
+- The page moves on to the next family only after a yes. A save that can't be read starts a new game
+  without asking.
+
+Checked as the page runs: a saved game is tested against its claims whenever it's read, and a tab
+changes an evening only if what's saved of it is still what that tab has seen.
 
 The rest is only tested: the other scores, each evening's mix of shoes, the words, the drawings, that
-the page plays the walk that it then reveals, and reloads, double clicks and two tabs at once.
+the page names nobody in the dark and plays the walk that it then reveals, and reloads, double clicks
+and two tabs at once.
 
 Nobody has listened to it yet. The sounds were checked by measuring and drawing their samples, and
 the minimum differences are a judgment that hasn't been tried on players.
 
 ## The code
 
-All of it is in site/src.
+All of it is in site/src, but for the one script in site/test.
 
 | Where | What |
 |-|-|

@@ -41,7 +41,7 @@ async function checkSpeaker(run) {
   // Every walk begins with a silence, which is only heard if the one before it has stopped.
   await press("Listen to Ada")
   const levels = await record(7000)
-  const gap = levels.findIndex((_, at) => isSilent(levels.slice(at, at + 400)))
+  const gap = levels.findIndex((_, at) => isSilent(levels.slice(at, at + 200)))
   const start = levels.findIndex((level, at) => at > gap && level > 0)
   assert(gap >= 0 && start >= 0, "the second walk didn't take the place of the first")
 

@@ -33,3 +33,11 @@ test "a walk that differs from a member's in one trait is put down to that membe
   is_more = gait.get(tell) > household.gait_of(model).get(tell)
   expect resemblance(gait, household) == Resemblance { member: model, tell, is_more }
 }
+
+// With this seed, the father walks 500, 40, 45, 0 and the child 830, 80, 85, 65.
+test "three notches in one trait are nearer than one notch in each of three" {
+  var rng = random.new(1069)
+  household = Household(:okafor, edit rng)
+  gait = Gait { pace: 500, unevenness: 80, roll: 85, scuff: 65 }
+  expect resemblance(gait, household) == Resemblance { member: :child, tell: :pace, is_more: false }
+}

@@ -107,10 +107,30 @@ fn move_away(quality: Trait, value: Int, distance: Int, edit rng: Rng) -> Int {
   if pick < below { quality.least + pick } else { quality.most() - (pick - below) }
 }
 
+// In how many traits two walks differ at all.
+spec fn differences(a: Gait, b: Gait) -> Int {
+  (if a.pace != b.pace { 1 } else { 0 })
+    + (if a.unevenness != b.unevenness { 1 } else { 0 })
+    + (if a.roll != b.roll { 1 } else { 0 })
+    + (if a.scuff != b.scuff { 1 } else { 0 })
+}
+
 // The member that a stranger is most easily taken for, and the trait that best gives them away.
 pub data Resemblance { member: Member, tell: Trait, is_more: Bool }
 
 pub fn resemblance(gait: Gait, household: Household) -> Resemblance {
+  // Someone who walks just like a member, except for one thing, is put down to that member.
+  claim every member: Member {
+    if differences(gait, household.gait_of(member)) == 1 { result.member == member }
+  }
+
+  // What's said to give a stranger away is large enough to hear, and is the way that it's said to
+  // be.
+  spec gap = gait.get(result.tell) - household.gait_of(result.member).get(result.tell)
+  claim if is_strange(gait, household) {
+    if result.is_more { gap >= result.tell.notch } else { -gap >= result.tell.notch }
+  }
+
   // A tie goes to the quicker walker. If it went to the first, strangers would shun her shoes.
   member = Member.all.min_by(each => {
     own = household.gait_of(each)

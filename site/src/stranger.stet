@@ -2,7 +2,7 @@
 // is enough to guard the door by.
 import random { Rng }
 import ./gait { Gait, Trait }
-import ./household { Household, Member }
+import ./household { Household, Member, members_differ_in_every_trait }
 
 // The brief's rule, with its minimum amounts written out apart from the code that keeps it.
 pub spec fn is_strange(gait: Gait, household: Household) -> Bool {
@@ -131,16 +131,38 @@ pub fn resemblance(gait: Gait, household: Household) -> Resemblance {
     if result.is_more { gap >= result.tell.notch } else { -gap >= result.tell.notch }
   }
 
-  // A tie goes to the quicker walker. If it went to the first, strangers would shun her shoes.
-  member = Member.all.min_by(each => {
-    own = household.gait_of(each)
-    (Trait.all.sum(quality => percent_of_notch(gait, own, quality)), own.pace)
-  }) else panic("a household has members")
+  member = Member.all.min_by(each => remoteness(gait, household.gait_of(each)))
+    else panic("a household has members")
+
+  prove every model in Member.all {
+    model == member or differences(gait, household.gait_of(model)) != 1
+  } by {
+    a_near_copy_is_nearest(gait, household, model, member)
+  }
 
   closest = household.gait_of(member)
   tell = Trait.all.max_by(quality => percent_of_notch(gait, closest, quality))
     else panic("a walk has traits")
   Resemblance { member, tell, is_more: gait.get(tell) > closest.get(tell) }
+}
+
+// Adds up the differences. A tie goes to the member who differs in fewer traits, and then to the
+// quicker walker. If it went to the first, strangers would shun her shoes.
+fn remoteness(gait: Gait, own: Gait) -> (Int, Int, Int) {
+  (
+    Trait.all.sum(quality => percent_of_notch(gait, own, quality)),
+    Trait.all.count(quality => gait.get(quality) != own.get(quality)),
+    own.pace,
+  )
+}
+
+proof fn a_near_copy_is_nearest(gait: Gait, household: Household, model: Member, other: Member) {
+  spec own = household.gait_of(model)
+  claim if model != other and differences(gait, own) == 1 {
+    remoteness(gait, own) < remoteness(gait, household.gait_of(other))
+  }
+
+  if model != other { members_differ_in_every_trait(household, model, other) }
 }
 
 fn percent_of_notch(a: Gait, b: Gait, quality: Trait) -> Int {

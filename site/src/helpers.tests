@@ -4,6 +4,7 @@ import test_tabs { BrowserTab, css, open_tab, wait }
 import ./evening { Evening }
 import ./gait { Gait }
 import ./game { Game }
+import ./household { Family, Member }
 import ./sound/speaker { Speaker }
 import ./visit { Answer, Visit }
 
@@ -47,6 +48,15 @@ pub fn saved_game(tab: BrowserTab) -> Game {
 
 pub fn visits_on(tab: BrowserTab, evening: Evening) -> List<Visit> {
   saved_game(tab).block(evening)?.visits else panic("{evening.day} hasn't begun")
+}
+
+// A game in which everyone has been met, and the dog has barked at Monday's first few walks.
+pub fn game_after(family: Family, barks: Int) -> Game {
+  var game = Game(family, u64(Int(family)))
+  for member in Member.all { game.meet(member) }
+  game.begin(:monday, 1)
+  for position in 0..barks { expect game.answer(:monday, position, :bark) }
+  game
 }
 
 pub fn meet_everyone() -> BrowserTab {

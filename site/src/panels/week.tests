@@ -1,5 +1,6 @@
+import json
 import test_tabs { css, open_tab }
-import ../helpers { FakeSpeaker, begin, give, meet_everyone, play, saved_game }
+import ../helpers { FakeSpeaker, begin, game_after, give, meet_everyone, play, saved_game }
 import ../sound/speaker { Speaker }
 
 with test_tabs, Speaker = FakeSpeaker {}
@@ -42,6 +43,18 @@ test "moving house asks first, and then starts again with people who haven't bee
   for each_tab in [tab, other] {
     expect each_tab.is_visible("Meet the Lindqvists") and each_tab.is_disabled("You've met 0 of 4")
   }
+}
+
+test "a tab that missed a move doesn't forget the new family's week by moving again" {
+  tab = meet_everyone()
+  tab.click("Week")
+  elsewhere = game_after(:lindqvist, 12)
+  tab.store(:local, "footsteps", json.encode(elsewhere), is_heard: false)
+  tab.click("Meet a new family")
+  expect tab.is_visible("Go to live with the Lindqvists?")
+  tab.click("Move house")
+  expect saved_game(tab).finished_attempts().size == 12 and saved_game(tab) == elsewhere
+  expect tab.is_visible("Your week with the Lindqvists")
 }
 
 test "a damaged save gives a new game" {

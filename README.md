@@ -83,7 +83,8 @@ These are also proved:
   without asking.
 
 Checked as the page runs: a saved game is tested against its claims whenever it's read, and a tab
-changes an evening only if what's saved of it is still what that tab has seen.
+changes the game only if what's saved is still what that tab has shown. If it isn't, the press does
+nothing, and the tab shows the newer game.
 
 The rest is only tested: the other scores, each evening's mix of shoes, the words, the drawings, that
 the page names nobody in the dark and plays the walk that it then reveals, and reloads, double clicks

@@ -1,6 +1,5 @@
 // The saved game, and where the player is in it.
 import storage
-import ./block { Block }
 import ./evening { Evening }
 import ./game { Game }
 import ./household { Member }
@@ -23,6 +22,20 @@ live saved = storage.slot("footsteps", @first_game, on.outside_change: open(@scr
 
 pub live progress = @saved.value
 
+// A tab that the browser has frozen misses what other tabs save. If this one has, it shows their
+// game in place of saving over it, and this returns false.
+fn save(next: Game) -> Bool {
+  seen = copy @progress
+  is_saved = @saved.change(it => {
+    if it != seen { return false }
+    it = next
+    true
+  })
+
+  if not is_saved { open(@screen) }
+  is_saved
+}
+
 fn fresh_seed() -> u64 { Random.bytes(8).load_le64(0) }
 
 pub fn open(next: Screen) {
@@ -33,13 +46,13 @@ pub fn open(next: Screen) {
 
 // Forgets everything, and starts again with the next family.
 pub fn move_house() {
-  @saved.set(Game(@progress.household.family.next(), fresh_seed()))
-  open(:meet)
+  if save(Game(@progress.household.family.next(), fresh_seed())) { open(:meet) }
 }
 
 pub fn meet(member: Member, setting: Setting) {
-  if not @progress.met.has(member) { @saved.change(it => it.meet(member)) }
-  watch(Visit { walker: :member(member), setting })
+  var next = copy @progress
+  next.meet(member)
+  if next == @progress or save(next) { watch(Visit { walker: :member(member), setting }) }
 }
 
 // Plays a visit with the light on.
@@ -47,20 +60,10 @@ pub fn watch(visit: Visit) { stage.play(Show { visit, household: @progress.house
 
 // Starts the evening with new visits.
 pub fn begin(evening: Evening) {
-  seed = fresh_seed()
-  seen = block_as_seen(evening)
-  has_begun = @saved.change(it => {
-    if it.block(evening) != seen { return false }
-    it.begin(evening, seed)
-    true
-  })
-
-  if has_begun { listen(evening) } else { open(@screen) }
+  var next = copy @progress
+  next.begin(evening, fresh_seed())
+  if save(next) { listen(evening) }
 }
-
-// A tab that the browser has frozen misses what other tabs save. So an evening is only changed if
-// what's saved of it is still this.
-fn block_as_seen(evening: Evening) -> Block? { @progress.block(evening) }
 
 pub fn try_again(evening: Evening) {
   if not settle.running { begin(evening) }
@@ -77,9 +80,9 @@ pub fn listen(evening: Evening) {
 pub fn answer(evening: Evening, given: Answer) {
   :listening(position) = @phase else return
   if settle.running { return }
-  seen = block_as_seen(evening)
-  is_taken = @saved.change(it => it.block(evening) == seen and it.answer(evening, position, given))
-  if not is_taken { return open(@screen) }
+  var next = copy @progress
+  if not next.answer(evening, position, given) { panic("the walk that's playing is waiting") }
+  if not save(next) { return }
 
   block = @progress.block(evening) else return
   enter(:revealed(position))

@@ -57,6 +57,21 @@ test "a tab that missed a move doesn't forget the new family's week by moving ag
   expect tab.is_visible("Your week with the Lindqvists")
 }
 
+test "a question about one family isn't left waiting for the next" {
+  tab = meet_everyone()
+  tab.click("Week")
+  tab.click("Meet a new family")
+  expect tab.is_visible("Go to live with the Lindqvists?")
+
+  other = open_tab("/")
+  for name in ["Week", "Meet a new family", "Move house"] { other.click(name) }
+  for name in ["Mormor", "Freja", "Nils", "Bo"] { tab.click("Listen to {name}") }
+  tab.click("Week")
+  expect not tab.is_visible("Go to live with the Lindqvists?")
+  tab.click("Meet a new family")
+  expect tab.is_visible("Go to live with the Morenos?")
+}
+
 test "a damaged save gives a new game" {
   tab = meet_everyone()
   tab.store(:local, "footsteps", `{"household":`)

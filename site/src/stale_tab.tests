@@ -64,3 +64,19 @@ test "no control saves over a game that its tab hasn't shown, even with a yes" {
 
   expect number > 1
 }
+
+test "whatever another tab saves, a question about the game before it is gone for good" {
+  game = game_after(:okafor, 12)
+  tab = open_blank_tab()
+  go_to(tab, game, ["Week", "Meet a new family"])
+  expect tab.count(css("dialog")) == 1
+  tab.store(:local, "footsteps", json.encode(saves_after(game)[each(0..3)]))
+  expect tab.count(css("dialog")) == 0
+
+  tab.store(:local, "footsteps", json.encode(game))
+  tab.click("Week")
+  expect tab.count(css("dialog")) == 0 and saved_game(tab) == game
+  tab.click("Meet a new family")
+  tab.click("Move house")
+  expect saved_game(tab).household.family == :lindqvist
+}

@@ -21,6 +21,14 @@ action ask_to_move() {
   }
 }
 
+// The question is about the game as it was when it was asked, so it goes if another tab changes
+// that.
+task withdraw_question {
+  restart on session.progress
+
+  ask_to_move.stop()
+}
+
 pub view Week(game: Game) {
   live attempts = game.finished_attempts()
 
@@ -37,7 +45,6 @@ pub view Week(game: Game) {
       <Findings attempts={@attempts}/>
     }
     <button on.click={ask_to_move()}>"Meet a new family"</button>
-    <dialog.ConfirmDialog/>
   </section>
 }
 

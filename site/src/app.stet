@@ -15,8 +15,15 @@ import ./stage
 
 with Speaker = BrowserSpeaker {}
 
-// A week's results are never forgotten without asking.
+// The dog never leaves a family, and her week with them, without being asked.
 claim before session.move_house() { dialog.confirm returned true }
+
+claim before session.save(next) {
+  next.household == session.progress.household or dialog.confirm returned true
+}
+
+// Nothing goes around that, or around the check for a stale tab.
+claim never uses Storage.set except [session.save, sound_strip.show_sound]
 
 // Every walk that's heard goes through stage.play, and so has its claims.
 claim never uses footsteps.render except [stage.play]

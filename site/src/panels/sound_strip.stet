@@ -8,6 +8,8 @@ import ../stage { Show }
 // With this on, the game can be played by eye.
 live shows_sound = storage.slot("shows-sound", false)
 
+fn show_sound(is_shown: Bool) { @shows_sound.set(is_shown) }
+
 pub view SoundStrip() {
   <section
     class="strip"
@@ -24,7 +26,7 @@ pub view SoundStrip() {
               type="checkbox"
               role="switch"
               checked={@shows_sound.value}
-              on.change={@shows_sound.set(checked)}
+              on.change={show_sound(checked)}
             />
             "Show the sound"
           </label>

@@ -91,6 +91,9 @@ fn strike(
   tuning: F64,
   weight: F64 = 1.0,
 ) {
+  // No shoe or floor is let off striking.
+  claim Track.add(at: at) called
+
   (tick, knock) = (sole(setting.shoes).tick, sole(setting.shoes).knock)
   floor = surface(setting.floor)
   track.burst(at, tick.pitch * floor.brightness * tuning, tick.decay, 1.6 * tick.level * force)

@@ -46,6 +46,8 @@ pub fn Track.burst(edit self, at: Int, pitch: F64, decay: F64, level: F64) {
 
 // A rough, steady noise around one pitch, which lasts exactly `length`.
 pub fn Track.rub(edit self, at: Int, length: Int, pitch: F64, level: F64) {
+  claim Track.add(at: at, length: length) called
+
   var band = Band(pitch, @noise.next())
   @add(at, length, time => {
     edges = min(1.0, min(time, F64(length) - time) / 6.0)

@@ -26,6 +26,10 @@ pub fn Game.new(family: Family, seed: u64) -> Game {
 }
 
 pub fn Game.meet(edit self, member: Member) {
+  claim every other: Member {
+    @met.has(other) == (other == member or (old @met).has(other))
+  }
+
   claim identical(@blocks, old @blocks)
 
   @met.add(member)
@@ -47,8 +51,9 @@ pub fn Game.begin(edit self, evening: Evening, seed: u64) {
     other == evening or @blocks.get(other) == (old @blocks).get(other)
   }
 
+  claim if any member: Member { not @met.has(member) } { identical(self, old self) }
   claim before Block.new(_, _, rng) { rng == random.new(seed) }
-  claim if @has_met_everyone() {
+  claim if every member: Member { @met.has(member) } {
     any Block.new returned drawn { @blocks.get(evening) == drawn }
   }
 

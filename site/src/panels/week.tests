@@ -45,6 +45,24 @@ test "moving house asks first, and then starts again with people who haven't bee
   }
 }
 
+test "the walks are dealt afresh for each new player, and at each move" {
+  tab = open_tab("/")
+  moves = each(true, false)
+  var dealt = Set<List<Text>>()
+  for _ in 0..4 {
+    if moves {
+      tab.store(:local, "footsteps", json.encode(game_after(:okafor, 0)))
+      for name in ["Week", "Meet a new family", "Move house"] { tab.click(name) }
+    } else {
+      tab.reload()
+    }
+
+    dealt.add(tab.texts(css(".member small")))
+  }
+
+  expect dealt.size == 4
+}
+
 test "a tab that missed a move doesn't forget the new family's week by moving again" {
   tab = meet_everyone()
   tab.click("Week")

@@ -10,6 +10,23 @@ It's written in Stet, whose pages are experimental. It has been tried only in Ch
     stet test --scripts # also records the real sound, with `chromium` on PATH or CHROME_PATH set
     stet prove          # proves the claims
 
+## Questions for the owner
+
+The spec doesn't settle these. Each says what the page does today, and what it could do.
+
+1. **Should "Try it again" ask first?** One press erases a finished evening, even if the new try is
+   never finished. It could ask, or keep the old result until there's a new one.
+2. **May the shoes alone tell family from strangers?** Unfamiliar shoes are always a stranger's on
+   Monday and always a member's on Friday. And no stranger wears the shoes of the member they walk most
+   like, so Ada's walk in Ada's shoes needs no close listening. The mixes could overlap on every
+   evening, though a near miss on the rhythm would then sometimes be blamed on the shoes.
+3. **Is one evening enough for a verdict?** Monday's rests on five walks. There, a dog who gives one
+   name all evening is told that she learned the shoes 11% of the time, and one who guesses is told
+   that she's getting the rhythm 5% of the time, and has learned it 0.7%. Monday could have more
+   misleading walks, or the verdict could wait for the week.
+4. **Should a player be told when a save can't be read?** One bad value starts a new game with no
+   word, and the old text is kept under "footsteps.unread". The page could say so.
+
 ## How to play
 
 1. **Meet the family.** Listen to each of the four climb the stairs. Put them in other shoes, on
@@ -23,7 +40,8 @@ It's written in Stet, whose pages are experimental. It has been tried only in Ch
    and you learned the shoes. Barking at family in unfamiliar shoes counts as following the shoes.
 
 "Show the sound" draws each walk in the dark, for playing by eye. The game is saved in the browser
-after every answer. Trying an evening again replaces its result, and meeting a new family starts over.
+after every answer, though a browser that's killed can lose the last minute. Trying an evening again
+erases its result, and meeting a new family starts over.
 
 ## The rules
 
@@ -41,12 +59,13 @@ Each proof is about the calls that return, so that nothing panics is only tested
 **Shoes, floors and bags never change a timing signature.**
 - Proved: the times of the heels, toes and scuffs depend on the signature alone, any three steps
   carry all of it, and one step's toe is down before the next step's scuff.
-- Proved: in any setting, each of them is added to the track once, at its time, and a scuff for its
-  whole length. The track that goes to the speaker is of that walker's own signature, and nothing in
-  a game changes a member's.
+- Proved: in any setting, each of them is played once, which adds a noise to the track at its time,
+  and a scuff's for its whole length. The track that goes to the speaker is of that walker's own
+  signature, and nothing in a game changes a member's.
 - Only tested: that they can be heard there, since the proofs say nothing of a noise's shape or
   loudness, the echo or the bag. The tests find each heel and toe in the samples within 2 ms, and each
   scuff within 10 ms. They try every notch of every trait in all 54 settings, and generated walks.
+  A rare generated walk reads 3 ms early, where groceries crackle just before a step that's on time.
 - Only tested: Web Audio. site/test/speaker.mjs records the built page's output in Chromium. It checks
   one walk's timing and loudness, and that a walk stops, gives way to the next, and is heard after the
   browser has suspended the sound.
@@ -57,6 +76,8 @@ Each proof is about the calls that return, so that nothing panics is only tested
 - Proved, of every evening that's drawn: each stranger differs by the minimum from everyone in at
   least three traits on Monday and Tuesday, two on Wednesday and one after that, and from somebody in
   just that many. A saved evening isn't held to this, so that older saves still load.
+- Proved: a stranger who differs from a member in just one trait is put down to that member. The trait
+  that's picked as a stranger's giveaway differs by the minimum, in the direction that's picked.
 - Only tested: that on Thursday and Friday the other three traits are exactly a member's, and that
   Friday's one difference can be slighter than Thursday's.
 
@@ -67,11 +88,11 @@ Each proof is about the calls that return, so that nothing panics is only tested
   and that starting again gives a new one.
 - Only tested: that each floor, bag and place in the order is as likely for a stranger as for each
   member.
-- Two things besides the walk can give a stranger away. You're told that there are four, so you can
-  count. And each evening's mix of shoes is fixed, so unfamiliar shoes are always a stranger's on
-  Monday, and always a member's on Friday.
+- Counting can give a stranger away, since you're told that there are four. So can the shoes, as in
+  question 2.
 
 These are also proved:
+- An evening can begin just when all four of the family have been met.
 - Each walk takes one answer, in its turn, and answering never changes the walks. Starting or
   answering one evening leaves the others as they were.
 - The dog's reaction is a tail thump exactly when a family member was named correctly. How that
@@ -79,16 +100,16 @@ These are also proved:
 - The shoes mislead just when a member isn't in their own, or a stranger is in a member's. The verdict
   is "rhythm" just when there are such walks and at least two thirds of them were answered rightly,
   and "shoes" just when more than half were answered by the shoes.
-- The page moves on to the next family only after a yes. A save that can't be read starts a new game
-  without asking.
+- No save changes the family, or how they walk, without a yes. That the question is withdrawn when
+  another tab changes the game is only tested.
 
 Checked as the page runs: a saved game is tested against its claims whenever it's read, and a tab
 changes the game only if what's saved is still what that tab has shown. If it isn't, the press does
 nothing, and the tab shows the newer game.
 
 The rest is only tested: the other scores, each evening's mix of shoes, the words, the drawings, that
-the page names nobody in the dark and plays the walk that it then reveals, and reloads, double clicks
-and two tabs at once.
+each family is dealt afresh, that the page names nobody in the dark and plays the walk that it then
+reveals, and reloads, damaged saves, double clicks and two tabs at once.
 
 Nobody has listened to it yet. The sounds were checked by measuring and drawing their samples, and
 the minimum differences are a judgment that hasn't been tried on players.

@@ -47,3 +47,13 @@ test "a saved game that breaks a rule isn't read" {
   too_few = saved.replace("\"stranger\":{stranger}", `"member":"gran"`)
   expect json.try_decode<Game>(too_few) is none
 }
+
+const first_release_save: Str = embed "first_release_save.json"
+
+// Its Monday strangers are closer to the family than any that are drawn now.
+test "a game that the first release saved can be played on" {
+  var game = json.try_decode<Game>(first_release_save) else panic("it can't be read")
+  expect game.household.gait_of(:gran) == Gait { pace: 830, unevenness: 0, roll: 85, scuff: 195 }
+  expect game.has_met_everyone() and game.answer(:monday, 2, :name(:gran))
+  expect game.block(:monday)?.attempts().map(attempt => attempt.is_right()) == [false, false, true]
+}

@@ -10,23 +10,6 @@ It's written in Stet, whose pages are experimental. It has been tried only in Ch
     stet test --scripts # also records the real sound, with `chromium` on PATH or CHROME_PATH set
     stet prove          # proves the claims
 
-## Questions for the owner
-
-The spec doesn't settle these. Each says what the page does today, and what it could do.
-
-1. **Should "Try it again" ask first?** One press erases a finished evening, even if the new try is
-   never finished. It could ask, or keep the old result until there's a new one.
-2. **May the shoes alone tell family from strangers?** Unfamiliar shoes are always a stranger's on
-   Monday and always a member's on Friday. And no stranger wears the shoes of the member they walk most
-   like, so Ada's walk in Ada's shoes needs no close listening. The mixes could overlap on every
-   evening, though a near miss on the rhythm would then sometimes be blamed on the shoes.
-3. **Is one evening enough for a verdict?** Monday's rests on five walks. There, a dog who gives one
-   name all evening is told that she learned the shoes 11% of the time, and one who guesses is told
-   that she's getting the rhythm 5% of the time, and has learned it 0.7%. Monday could have more
-   misleading walks, or the verdict could wait for the week.
-4. **Should a player be told when a save can't be read?** One bad value starts a new game with no
-   word, and the old text is kept under "footsteps.unread". The page could say so.
-
 ## How to play
 
 1. **Meet the family.** Listen to each of the four climb the stairs. Put them in other shoes, on
@@ -38,10 +21,20 @@ The spec doesn't settle these. Each says what the page does today, and what it c
 3. **See what you learned.** On some walks the shoes suggest one answer and the rhythm another. Follow
    the rhythm on two thirds of those, and you learned the rhythm. Follow the shoes on more than half,
    and you learned the shoes. Barking at family in unfamiliar shoes counts as following the shoes.
+   Each evening gets a verdict, though Monday's rests on just seven such walks. One evening's verdict
+   can be luck, and the week's is surer.
 
 "Show the sound" draws each walk in the dark, for playing by eye. The game is saved in the browser
-after every answer, though a browser that's killed can lose the last minute. Trying an evening again
-erases its result, and meeting a new family starts over.
+after every answer, though a browser that's killed can lose the last minute.
+
+"Try it again" deals new walks and risks nothing. Week goes on showing and counting the old result,
+and none of the new answers, until the twelfth replaces it, for better or worse. If you leave or reload
+before then, you come back to the try as to any unfinished evening, and "Give up this try" there drops
+it and shows the old result. Meeting a new family forgets everything, after a yes.
+
+If the saved game can't be read, the page starts a new one and says so, until you dismiss the message
+or the new game is first saved. The old text is then kept under "footsteps.unread". Games that earlier
+versions saved still load, and their evenings keep the walks and the mix of shoes that they had.
 
 ## The rules
 
@@ -81,15 +74,30 @@ Each proof is about the calls that return, so that nothing panics is only tested
 - Only tested: that on Thursday and Friday the other three traits are exactly a member's, and that
   Friday's one difference can be slighter than Thursday's.
 
-**Every evening has twelve walks, and exactly four are strangers, in an unpredictable order.**
+**Every try at an evening has twelve walks, and exactly four are strangers, in an unpredictable order.**
 - Proved: the counts, of every evening that can be drawn or loaded, and that a new evening's order
   comes straight from a shuffle.
 - Only tested: that over 9,900 draws of each evening, all 495 placings come up about equally often,
   and that starting again gives a new one.
 - Only tested: that each floor, bag and place in the order is as likely for a stranger as for each
   member.
-- Counting can give a stranger away, since you're told that there are four. So can the shoes, as in
-  question 2.
+- Counting can give a stranger away, since you're told that there are four, and the mix of shoes is
+  fixed.
+
+**Neither kind of shoes settles whether it's a stranger.** On every newly drawn evening, both family and
+strangers come in unfamiliar shoes, and both come in shoes like the family's.
+
+| Evening | Family in their own shoes | Family in one another's | Family in unfamiliar shoes | Strangers in shoes like the family's | Strangers in unfamiliar shoes |
+|-|-|-|-|-|-|
+| Monday | 4 | 3 | 1 | 3 | 1 |
+| Tuesday to Thursday | 2 | 4 | 2 | 3 | 1 |
+| Friday | 0 | 6 | 2 | 3 | 1 |
+
+**A stranger never wears the shoes of the member they walk most like,** since naming that member
+wouldn't show which clue was followed.
+
+**A finished result is lost only by finishing that evening again, or by saying yes to a new family.**
+No other press loses it, in this tab or a stale one.
 
 These are also proved:
 - An evening can begin just when all four of the family have been met.

@@ -25,11 +25,11 @@ pub fn Evening.next(self) -> Evening? { Evening.all.get(Int(self) + 1) }
 data Plan { own: Int, borrowed: Int, disguised: Int, likeness: Likeness }
 
 table plan(evening: Evening) -> Plan {
-  :monday    => Plan { own: 5, borrowed: 3, disguised: 2, likeness: :distant }
+  :monday    => Plan { own: 4, borrowed: 3, disguised: 3, likeness: :distant }
   :tuesday   => Plan { own: 2, borrowed: 4, disguised: 3, likeness: :distant }
   :wednesday => Plan { own: 2, borrowed: 4, disguised: 3, likeness: :similar }
   :thursday  => Plan { own: 2, borrowed: 4, disguised: 3, likeness: :close }
-  :friday    => Plan { own: 0, borrowed: 6, disguised: 4, likeness: :uncanny }
+  :friday    => Plan { own: 0, borrowed: 6, disguised: 3, likeness: :uncanny }
 }
 
 pub spec fn is_fair(visit: Visit, household: Household) -> Bool {

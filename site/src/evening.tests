@@ -16,7 +16,7 @@ test "the shoes mislead more often as the week goes on" (seed: u32) {
   misleading = Evening.all.map(
     evening => visits_on(evening, seed).count(it => it.answer_by_shoes() != it.right_answer())
   )
-  expect misleading == [5, 9, 9, 9, 12]
+  expect misleading == [7, 9, 9, 9, 11]
 }
 
 test "floors change from Wednesday, and bags come from Thursday" {
@@ -80,12 +80,7 @@ test "neither the strangers nor the family favor one of the house's pairs, or on
     .flat_map(visits => visits.filter(visit => visit.is_stranger() == is_stranger))
     .map(visit => visit.setting.shoes)
   expect_even(worn.filter(shoes => shoes is not :clogs | :wellies), 4)
-
-  has_no_new_shoes = evening == if is_stranger { Evening.friday } else { Evening.monday }
-  expect_even(
-    worn.filter(shoes => shoes is :clogs | :wellies),
-    if has_no_new_shoes { 0 } else { 2 },
-  )
+  expect_even(worn.filter(shoes => shoes is :clogs | :wellies), 2)
 }
 
 test "a walk's place in the evening says nothing of which member it is, or whose shoes they wear" {
@@ -110,7 +105,16 @@ test "the family wear their own shoes, one another's and new ones as each evenin
     (own, family.size - own - new, new)
   })
 
-  expect mixes == [(5, 3, 0), (2, 4, 2), (2, 4, 2), (2, 4, 2), (0, 6, 2)]
+  expect mixes == [(4, 3, 1), (2, 4, 2), (2, 4, 2), (2, 4, 2), (0, 6, 2)]
+}
+
+test "three strangers wear shoes like the family's, and one wears unfamiliar ones" (
+  evening: Evening,
+  seed: u32,
+) {
+  strangers = visits_on(evening, seed).filter(visit => visit.is_stranger())
+  expect strangers.size == 4
+  expect strangers.count(visit => visit.setting.shoes is :clogs | :wellies) == 1
 }
 
 test "on Thursday and Friday, each trait is all that gives one of the strangers away" (seed: u32) {

@@ -1,4 +1,5 @@
 import ./gait { Gait }
+import ./report { Score }
 
 fn game_under_way() -> Game {
   var game = Game(:moreno, 7)
@@ -56,4 +57,15 @@ test "a game that the first release saved can be played on" {
   expect game.household.gait_of(:gran) == Gait { pace: 830, unevenness: 0, roll: 85, scuff: 195 }
   expect game.has_met_everyone() and game.answer(:monday, 2, :name(:gran))
   expect game.block(:monday)?.attempts().map(attempt => attempt.is_right()) == [false, false, true]
+}
+
+const old_mix_save: Str = embed "old_mix_save.json"
+
+// The shoes used to mislead on five of Monday's walks, and on all of Friday's.
+test "finished and unfinished evenings keep the mix of shoes that they were saved with" {
+  var game = json.try_decode<Game>(old_mix_save) else panic("it can't be read")
+  expect report.score(game.finished_attempts()) == Score { right: 12, total: 12 }
+  expect report.weigh(game.finished_attempts()).total() == 5
+  for position in 1..12 { expect game.answer(:friday, position, :bark) }
+  expect report.weigh(game.finished_attempts()).total() == 5 + 12
 }

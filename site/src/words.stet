@@ -23,12 +23,13 @@ pub fn describe(gait: Gait) -> Text {
     .join(", ")
 }
 
+// A saved evening may have an earlier version's mix of shoes, so these are true of that too.
 pub table introduce(evening: Evening) -> Str {
-  :monday    => "The landing light is off. Most of the family are in their own shoes, but not all of them, and the strangers walk quite differently."
+  :monday    => "The landing light is off. The family wear their own shoes at least half the time, but not always, and the strangers walk quite differently."
   :tuesday   => "The shoe rack has fallen over, and everyone has put on the first pair they found. Trust the rhythm."
   :wednesday => "The stairs are wood one minute, and carpet or stone the next. The strangers walk a little more like family."
   :thursday  => "Paper rustles and bottles clink. Each stranger walks just like one of the family, except for one thing."
-  :friday    => "Nobody is in their own shoes, and each stranger is wrong in only one way, which may be slight."
+  :friday    => "None of the family are in their own shoes, and each stranger is wrong in only one way, which may be slight."
 }
 
 pub fn name_in(answer: Answer, household: Household) -> Str {

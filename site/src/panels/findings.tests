@@ -1,4 +1,5 @@
 import test_tabs { BrowserTab, css, wait }
+import ../evening { Evening }
 import ../helpers {
   FakeSpeaker, button_for, drawn_gait, meet_everyone, play, saved_game, visits_on,
 }
@@ -40,6 +41,35 @@ test "a dog who goes by the shoes is told so" {
     })
 }
 
+test "the shoes alone get five of Monday's walks right, and one of Friday's" {
+  set_time_limit(120s)
+  (evening, right, lies) = each((Evening.monday, 5, 7), (Evening.friday, 1, 11))
+  tab = meet_everyone()
+  play(tab, evening, visit => visit.answer_by_shoes())
+  expect scores(tab)[0] == "You, in all: {right} of 12"
+  expect tab.is_visible("The shoes told a lie {lies} times. You went with:")
+  expect tab.is_visible("You learned the shoes.")
+}
+
+test "Monday's seven misleading walks are enough for a verdict" {
+  set_time_limit(120s)
+  (by_rhythm, verdict) = each(
+    (5, "You learned the rhythm."),
+    (4, "You're getting the rhythm."),
+    (3, "You learned the shoes."),
+  )
+  tab = meet_everyone()
+  var lies = 0
+  play(tab, :monday, visit => {
+    if visit.answer_by_shoes() != visit.right_answer() { lies += 1 }
+    if lies <= by_rhythm { visit.right_answer() } else { visit.answer_by_shoes() }
+  })
+
+  expect tab.texts(css(".clues li"))
+    == ["the walk {by_rhythm}", "the shoes {7 - by_rhythm}", "neither 0"]
+  expect tab.is_visible(verdict)
+}
+
 test "a dog who barks at everyone is told neither" {
   set_time_limit(120s)
   tab = meet_everyone()
@@ -60,7 +90,7 @@ test "a dog who knows the walks is told so, and can go over the evening or try a
   tab = meet_everyone()
   play(tab, :friday, visit => visit.right_answer())
   expect tab.is_visible("You learned the rhythm.")
-  expect scores(tab)[..2] == ["You, in all: 12 of 12", "A dog who knew only shoes: 0 of 12"]
+  expect scores(tab)[..2] == ["You, in all: 12 of 12", "A dog who knew only shoes: 1 of 12"]
 
   visits = visits_on(tab, :friday)
   expect tab.texts(css("tbody td:nth-child(2)")) == visits.map(it => if it.is_stranger() {

@@ -172,12 +172,14 @@ test "in the dark, the page reads the same whoever is on the stairs" {
   expect screens.size == 1
 }
 
-test "each evening's introduction says how close its strangers are" {
+test "each evening's introduction says what the family wear, and how close its strangers are" {
   tab = meet_everyone()
   for (day, promise) in [
+    ("Mon", "The family wear their own shoes at least half the time, but not always"),
     ("Mon", "the strangers walk quite differently"),
     ("Wed", "The strangers walk a little more like family"),
     ("Thu", "just like one of the family, except for one thing"),
+    ("Fri", "None of the family are in their own shoes"),
     ("Fri", "wrong in only one way, which may be slight"),
   ] {
     tab.click(day)

@@ -15,9 +15,9 @@ test "the week adds up the finished evenings, and leaves out one that's under wa
   give(tab, begin(tab, :tuesday)[0].right_answer())
   play(tab, :friday, visit => visit.answer_by_shoes())
   tab.click("See the whole week")
-  expect tab.texts(css(".evenings strong")) == ["12/12", "–", "–", "–", "0/12"]
-  expect tab.texts(css(".clues li")) == ["the walk 5", "the shoes 12", "neither 0"]
-  expect tab.texts(css(".scores dd"))[..5] == ["12 of 24", "7 of 24", "5 of 5", "3 of 11", "4 of 8"]
+  expect tab.texts(css(".evenings strong")) == ["12/12", "–", "–", "–", "1/12"]
+  expect tab.texts(css(".clues li")) == ["the walk 7", "the shoes 11", "neither 0"]
+  expect tab.texts(css(".scores dd"))[..5] == ["13 of 24", "6 of 24", "4 of 4", "4 of 12", "5 of 8"]
   expect tab.is_visible("You learned the shoes.")
 
   tab.click("Family")

@@ -1,4 +1,4 @@
-// All that's saved: the household, who has been met, and the latest block of each evening.
+// All that's saved: the household, who has been met, and each evening's result and latest try.
 import json { Json }
 import random
 import ./block { Attempt, Block }
@@ -10,10 +10,20 @@ pub type Game {
   pub readonly household: Household,
   pub readonly met: Set<Member>,
   blocks: Map<Evening, Block>,
+
+  // A new try at a finished evening waits here until it's finished too.
+  retries: Map<Evening, Block> = Map(),
 }
   // A block's strangers are strangers to the family that the dog lives with now.
   claim every evening, block in @blocks {
     block.household == @household and block.evening == evening
+  }
+  claim every evening, retry in @retries {
+    retry.household == @household and retry.evening == evening
+  }
+  // A retry is unfinished, and has a result behind it.
+  claim every evening, retry in @retries {
+    not retry.is_finished() and @blocks.get(evening) is some(block) and block.is_finished()
   }
   // Nothing that happens in a game changes how the family walks.
   claim every method { @household == old @household }
@@ -30,49 +40,69 @@ pub fn Game.meet(edit self, member: Member) {
     @met.has(other) == (other == member or (old @met).has(other))
   }
 
-  claim identical(@blocks, old @blocks)
+  claim identical(@blocks, old @blocks) and identical(@retries, old @retries)
 
   @met.add(member)
 }
 
 pub fn Game.has_met_everyone(self) -> Bool { Member.all.all(member => @met.has(member)) }
 
-pub fn Game.block(self, evening: Evening) -> read Block? { @blocks.get(evening) }
+// The evening's latest try, finished or not.
+pub fn Game.block(self, evening: Evening) -> read Block? {
+  if @is_retrying(evening) { @retries.get(evening) } else { @blocks.get(evening) }
+}
 
+// The evening's result, which stands while it's being tried again.
 pub fn Game.finished_block(self, evening: Evening) -> read Block? {
-  block = try @block(evening)
+  block = try @blocks.get(evening)
   if block.is_finished() { block } else { none }
 }
 
-// Draws new visits for the evening, in place of any that it had. It does nothing until the whole
+pub fn Game.is_retrying(self, evening: Evening) -> Bool { @retries.has(evening) }
+
+// Draws new visits for the evening, in place of any unfinished try. It does nothing until the whole
 // family has been met.
 pub fn Game.begin(edit self, evening: Evening, seed: u64) {
-  claim every other: Evening {
-    other == evening or @blocks.get(other) == (old @blocks).get(other)
+  claim every other: Evening { other == evening or @block(other) == (old self).block(other) }
+  claim every any_evening: Evening {
+    @finished_block(any_evening) == (old self).finished_block(any_evening)
   }
 
   claim if any member: Member { not @met.has(member) } { identical(self, old self) }
   claim before Block.new(_, _, rng) { rng == random.new(seed) }
   claim if every member: Member { @met.has(member) } {
-    any Block.new returned drawn { @blocks.get(evening) == drawn }
+    any Block.new returned drawn { @block(evening) == drawn }
   }
 
   if not @has_met_everyone() { return }
   var rng = random.new(seed)
-  @blocks[evening] = Block(@household, evening, edit rng)
+  block = Block(@household, evening, edit rng)
+  if @finished_block(evening) is none {
+    @blocks[evening] = block
+  } else {
+    @retries[evening] = block
+  }
 }
 
 // Returns false if that visit isn't the one that's waiting.
 pub fn Game.answer(edit self, evening: Evening, position: Int, answer: Answer) -> Bool {
+  claim every other: Evening { other == evening or @block(other) == (old self).block(other) }
   claim every other: Evening {
-    other == evening or @blocks.get(other) == (old @blocks).get(other)
+    other == evening or @finished_block(other) == (old self).finished_block(other)
   }
 
-  claim if (old @blocks).get(evening) is some(was) {
-    @blocks.get(evening) is some(now)
+  claim if (old self).block(evening) is some(was) {
+    @block(evening) is some(now)
       and now.visits == was.visits
       and now.answers == (if result { was.answers + [answer] } else { was.answers })
       and result == (position == was.answers.size and position < 12)
+  }
+
+  if @retries.swap_remove(evening) is some(waiting) {
+    var retry = waiting
+    is_taken = retry.answer(position, answer)
+    if retry.is_finished() { @blocks[evening] = retry } else { @retries[evening] = retry }
+    return is_taken
   }
 
   if edit @blocks.get(evening) is some(block) { block.answer(position, answer) } else { false }
@@ -83,5 +113,5 @@ pub fn Game.finished_attempts(self) -> List<Attempt> {
 }
 
 pub fn Game.first_unfinished(self) -> Evening? {
-  Evening.all.first_where(evening => @finished_block(evening) is none)
+  Evening.all.first_where(evening => @finished_block(evening) is none or @is_retrying(evening))
 }

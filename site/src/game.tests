@@ -1,4 +1,5 @@
 import ./gait { Gait }
+import ./helpers { game_retrying }
 import ./report { Score }
 
 fn game_under_way() -> Game {
@@ -21,6 +22,7 @@ test "no evening begins until the whole family has been met" {
 
 test "a saved game reads back the same" {
   expect json.try_decode<Game>(json.encode(game_under_way())) == game_under_way()
+  expect json.try_decode<Game>(json.encode(game_retrying(3))) == game_retrying(3)
 }
 
 fn as_saved(gait: Gait) -> Text {

@@ -59,6 +59,15 @@ pub fn game_after(family: Family, barks: Int) -> Game {
   game
 }
 
+// A game in which Monday has been finished, and the dog has barked at the first few walks of a new
+// try.
+pub fn game_retrying(barks: Int) -> Game {
+  var game = game_after(:okafor, 12)
+  game.begin(:monday, 2)
+  for position in 0..barks { expect game.answer(:monday, position, :bark) }
+  game
+}
+
 pub fn meet_everyone() -> BrowserTab {
   tab = open_tab("/")
   tab.set_frame_rate(4)

@@ -104,7 +104,7 @@ test "a dog who knows the walks is told so, and can go over the evening or try a
   expect Speaker.heard == footsteps.render(gait, visits[6].setting).samples
   expect drawn_gait(tab, "tbody tr:nth-child(7) .signature") == gait
 
-  // The second half of a double click on the way here mustn't wipe the results.
+  // The second half of a double click on the way here mustn't skip the results.
   tab.click("Try it again")
   expect visits_on(tab, :friday) == visits
   wait(1s)

@@ -13,7 +13,9 @@ import ./logbook { Logbook }
 import ./outcome { Outcome }
 
 pub view Tonight(evening: Evening) {
-  if session.phase == :resting and session.progress.finished_block(evening) is some(block) {
+  if session.phase == :resting
+      and session.progress.block(evening) is some(block)
+      and block.is_finished() {
     <Results block={block}/>
     <Logbook block={block}/>
   } else {

@@ -108,6 +108,9 @@ pub fn Game.answer(edit self, evening: Evening, position: Int, answer: Answer) -
   if edit @blocks.get(evening) is some(block) { block.answer(position, answer) } else { false }
 }
 
+// Drops a new try at a finished evening, if there is one.
+pub fn Game.give_up(edit self, evening: Evening) { _ = @retries.swap_remove(evening) }
+
 pub fn Game.finished_attempts(self) -> List<Attempt> {
   Evening.all.flat_map(evening => @finished_block(evening)?.attempts() else [])
 }

@@ -1,6 +1,7 @@
 import ./gait { Gait }
 import ./helpers { game_retrying }
 import ./report { Score }
+import ./visit { Visit }
 
 fn game_under_way() -> Game {
   var game = Game(:moreno, 7)
@@ -18,6 +19,45 @@ test "no evening begins until the whole family has been met" {
   game.meet(:child)
   game.begin(:monday, 1)
   expect game.answer(:monday, 0, :bark)
+}
+
+type Night = Evening where it is :monday | :friday
+type Run = Int where 1 <= it <= 13
+type Step = begin(Night) | answer(Night, Answer, Run) | give_up(Night) | reload
+data Try { visits: List<Visit>, answers: List<Answer> = [] }
+
+fn as_try(block: Block) -> Try { Try { visits: block.visits, answers: block.answers } }
+
+test "a game agrees with a plain list of results and of tries under way" (steps: List<Step>) {
+  var game = Game(:okafor, 1), results = Map<Evening, Try>(), under_way = Map<Evening, Try>()
+  for member in Member.all { game.meet(member) }
+  for seed, step in [Step.begin(:monday), :answer(:monday, :bark, 12), :begin(:monday)] + steps {
+    match step {
+      :begin(evening) => {
+        game.begin(evening, u64(seed))
+        under_way[evening] = Try { visits: game.block(evening)?.visits else panic("it has begun") }
+      }
+      :answer(evening, given, times) => for _ in 0..times {
+        position = under_way.get(evening)?.answers.size else 12
+        expect game.answer(evening, position, given) == under_way.has(evening)
+        var going = under_way.swap_remove(evening) else continue
+        going.answers.push(given)
+        if position == 11 { results[evening] = going } else { under_way[evening] = going }
+      }
+      :give_up(evening) => {
+        game.give_up(evening)
+        if results.has(evening) { _ = under_way.swap_remove(evening) }
+      }
+      :reload => game = json.try_decode<Game>(json.encode(game)) else panic("it can't be read")
+    }
+
+    for evening in Evening.all {
+      expect game.finished_block(evening).map(as_try) == results.get(evening)
+      expect game.block(evening).map(as_try)
+        == if under_way.has(evening) { under_way.get(evening) } else { results.get(evening) }
+      expect game.is_retrying(evening) == (under_way.has(evening) and results.has(evening))
+    }
+  }
 }
 
 test "a saved game reads back the same" {

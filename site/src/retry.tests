@@ -1,6 +1,10 @@
 // Trying a finished evening again.
-import test_tabs { BrowserTab, css, open_tab, wait }
-import ./helpers { FakeSpeaker, give, go_on, meet_everyone, play, visits_on }
+import json
+import test_tabs { BrowserTab, css, open_blank_tab, wait }
+import ./game { Game }
+import ./helpers {
+  FakeSpeaker, begin, game_retrying, give, go_on, meet_everyone, play, saved_game, visits_on,
+}
 import ./sound/speaker { Speaker }
 import ./visit { Visit }
 
@@ -27,6 +31,14 @@ fn try_again_badly(tab: BrowserTab) -> List<Visit> {
   visits
 }
 
+fn open_with(game: Game) -> BrowserTab {
+  tab = open_blank_tab()
+  tab.store(:local, "footsteps", json.encode(game))
+  tab.visit("/")
+  tab.set_frame_rate(4)
+  tab
+}
+
 // Opens Week, where Monday should be the only finished evening.
 fn expect_week_to_count(tab: BrowserTab, right: Int) {
   tab.click("Week")
@@ -44,7 +56,71 @@ test "the old result stands during a new try, which is come back to like any unf
 
   tab.click("Family")
   tab.click("On to Monday evening")
-  expect tab.is_visible("Carry on from walk 4") and tab.count(css(".prints .wrong")) == 3
+  expect tab.texts(css(".panel button")) == ["Give up this try", "Carry on from walk 4"]
+  expect tab.count(css(".prints .wrong")) == 3
+}
+
+test "giving up a try brings back the old results and logbook, and the next try is newly dealt" {
+  set_time_limit(120s)
+  tab = after_a_perfect_monday()
+  (first_visits, results) = (visits_on(tab, :monday), tab.texts(css(".panel")))
+  expect tab.count(css(".panel tbody tr")) == 12
+  dropped = try_again_badly(tab)
+  tab.click("Mon")
+  tab.click("Give up this try")
+  expect tab.texts(css(".panel")) == results
+  tab.reload()
+  tab.click("Mon")
+  expect tab.texts(css(".panel")) == results and visits_on(tab, :monday) == first_visits
+
+  tab.click("Try it again")
+  expect tab.is_visible("Walk 1 of 12: who is it?")
+  expect not [first_visits, dropped].has(visits_on(tab, :monday))
+}
+
+test "a try with no answers can be begun afresh or given up, and the result outlasts both" {
+  set_time_limit(120s)
+  tab = after_a_perfect_monday()
+  before = saved_game(tab)
+  tab.click("Try it again")
+  expect_week_to_count(tab, 12)
+  _ = begin(tab, :monday)
+  expect_week_to_count(tab, 12)
+  tab.click("Mon")
+  expect tab.texts(css(".panel button")) == ["Give up this try", "Prick up your ears"]
+  tab.click("Give up this try")
+  expect saved_game(tab) == before
+}
+
+test "a first try can't be given up, even while another evening is being tried again" {
+  tab = open_with(game_retrying(3))
+  for visit in begin(tab, :tuesday)[..2] {
+    give(tab, visit.right_answer())
+    go_on(tab)
+  }
+
+  tab.reload()
+  tab.click("Tue")
+  expect tab.texts(css(".panel button")) == ["Carry on from walk 3"]
+  expect_week_to_count(tab, 4)
+}
+
+test "the second half of a double click neither gives up a try nor starts another" {
+  tab = open_with(game_retrying(3))
+  tab.click("Mon")
+  tab.fire_event("Give up this try", "click", detail: "2")
+  expect saved_game(tab) == game_retrying(3)
+  tab.click("Give up this try")
+  tab.click("Try it again")
+  expect tab.is_visible("Monday, walk by walk")
+}
+
+test "both ways on from a try fit a small phone" {
+  set_time_limit(120s)
+  tab = open_with(game_retrying(11))
+  tab.resize(320, 640)
+  tab.click("Mon")
+  expect tab.is_visible("Give up this try") and not tab.overflows_horizontally(css("html"))
 }
 
 test "the twelfth answer replaces the old result, even with a worse one" {

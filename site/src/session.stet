@@ -69,6 +69,14 @@ pub fn try_again(evening: Evening) {
   if not settle.running { begin(evening) }
 }
 
+pub fn give_up(evening: Evening) {
+  var next = copy @progress
+  next.give_up(evening)
+
+  // The results take this button's place with no change of phase.
+  if save(next) { settle() }
+}
+
 // Plays the visit that's waiting in the dark, or shows the results if there's none left.
 pub fn listen(evening: Evening) {
   block = @progress.block(evening) else return

@@ -2,7 +2,7 @@
 import json
 import test_tabs { BrowserTab, css, open_blank_tab, wait }
 import ./game { Game }
-import ./helpers { FakeSpeaker, game_after, saved_game }
+import ./helpers { FakeSpeaker, game_after, game_retrying, saved_game }
 import ./sound/speaker { Speaker }
 
 with test_tabs, Speaker = FakeSpeaker {}
@@ -17,6 +17,8 @@ fn places() -> List<(Game, List<Str>)> {
     (game_after(:okafor, 1), ["Mon", "Carry on from walk 2", "Pip"]),
     (game_after(:okafor, 12), ["Mon"]),
     (game_after(:okafor, 12), ["Week"]),
+    (game_retrying(0), ["Mon"]),
+    (game_retrying(11), ["Mon", "Carry on from walk 12"]),
   ]
 }
 
@@ -47,7 +49,7 @@ fn focus_control(tab: BrowserTab, number: Int) -> Bool {
 
 test "no control saves over a game that its tab hasn't shown, even with a yes" {
   set_time_limit(120s)
-  (game, presses) = places()[each(0..7)]
+  (game, presses) = places()[each(0..9)]
   elsewhere = saves_after(game)[each(0..3)]
   tab = open_blank_tab()
   var number = 1
@@ -63,6 +65,24 @@ test "no control saves over a game that its tab hasn't shown, even with a yes" {
   }
 
   expect number > 1
+}
+
+test "a tab that missed the end of a try can't bring back the old result, or replace the new one" {
+  var elsewhere = game_retrying(11)
+  if each(true, false) {
+    expect elsewhere.answer(:monday, 11, :name(:gran))
+  } else {
+    elsewhere.give_up(:monday)
+  }
+
+  is_listening = each(true, false)
+  tab = open_blank_tab()
+  go_to(tab, game_retrying(11), ["Mon"])
+  if is_listening { tab.click("Carry on from walk 12") }
+  wait(600ms)
+  tab.store(:local, "footsteps", json.encode(elsewhere), is_heard: false)
+  tab.click(if is_listening { "Pip" } else { "Give up this try" })
+  expect saved_game(tab) == elsewhere and tab.is_visible("Monday, walk by walk")
 }
 
 test "whatever another tab saves, a question about the game before it is gone for good" {

@@ -14,7 +14,8 @@
 .prints .right { border-color: transparent; background: var(--right); color: var(--night) }
 .prints .wrong { border-color: var(--wrong); color: var(--wrong) }
 
-.onward { display: grid; grid-auto-flow: column; gap: 10px }
+.onward { display: flex; flex-wrap: wrap; gap: 10px }
+.onward button { flex: auto }
 .asking { display: flex; flex-wrap: wrap; align-items: center; justify-content: space-between }
 .answers { display: grid; grid-template-columns: 1fr 1fr; gap: 10px; --portrait-size: 76px }
 

@@ -70,13 +70,21 @@ view Introduction(evening: Evening, answered: Int) {
     "You'll hear {visit_count} walks in the dark, and {stranger_count} of them will be strangers. "
     "Thump your tail for family, by name, and bark at anyone else."
   </p>
-  if answered == 0 {
-    <button class="primary large" on.click={session.begin(evening)}>"Prick up your ears"</button>
-  } else {
-    <button class="primary large" on.click={session.listen(evening)}>
-      "Carry on from walk {answered + 1}"
-    </button>
-  }
+  <div class="onward">
+    if session.progress.is_retrying(evening) {
+      // On a phone, this can appear under the second half of a double tap on the way here.
+      <button class="large" on.click={if event.click_count < 2 { session.give_up(evening) }}>
+        "Give up this try"
+      </button>
+    }
+    if answered == 0 {
+      <button class="primary large" on.click={session.begin(evening)}>"Prick up your ears"</button>
+    } else {
+      <button class="primary large" on.click={session.listen(evening)}>
+        "Carry on from walk {answered + 1}"
+      </button>
+    }
+  </div>
 }
 
 // One print for each visit, which is colored in once it's been answered.

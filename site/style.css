@@ -90,6 +90,9 @@ p { margin: 0 }
 
 .tile:hover { background: var(--line) }
 
+/* A toast goes over the scene, where there's nothing to press. */
+.toasts { --toasts-inset: 6.5rem auto auto 1rem }
+
 @media (max-width: 920px) {
   .app { padding: 12px 12px 24px }
   .layout { grid-template-columns: minmax(0, 1fr); gap: 12px }

@@ -1,6 +1,7 @@
 // Footsteps on the Stairs: the page's frame, and which panel is beside the scene.
 import widgets/dialog
 import widgets/tabs
+import widgets/toasts
 import ./evening { Evening }
 import ./keys
 import ./panels/meet { Meet }
@@ -45,6 +46,7 @@ view Page() {
       </tabs.Panel>
     </main>
     <dialog.ConfirmDialog/>
+    <toasts.ToastList/>
   </div>
 }
 

@@ -1,5 +1,6 @@
 // The saved game, and where the player is in it.
 import storage
+import widgets/toasts
 import ./evening { Evening }
 import ./game { Game }
 import ./household { Member }
@@ -21,6 +22,19 @@ var first_game = Game(:okafor, fresh_seed())
 live saved = storage.slot("footsteps", @first_game, on.outside_change: open(@screen))
 
 pub live progress = @saved.value
+
+// A toast that has a button goes when its task stops, which is once the new game has been saved.
+task tell_of_unreadable_save {
+  run while @saved.is_unreadable
+
+  // A tab that's open when the save is damaged keeps the game that it had.
+  if @saved.found is not none { return }
+
+  // A screen reader announces what's added to the list of toasts, and not what it came with.
+  await sleep(250ms)
+  message = "Your saved game couldn't be read, so this is a new one."
+  _ = await toasts.show_with_button(message, "OK", kind: :warning, duration: 0s)
+}
 
 // A tab that the browser has frozen misses what other tabs save. If this one has, it shows their
 // game in place of saving over it, and this returns false.

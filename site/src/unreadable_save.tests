@@ -1,0 +1,105 @@
+// What the page says when the saved game can't be read.
+import test_tabs { BrowserTab, css, open_blank_tab, open_tab, wait }
+import ./helpers { FakeSpeaker, give, meet_everyone, saved_game, visits_on }
+import ./sound/speaker { Speaker }
+
+with test_tabs, Speaker = FakeSpeaker {}
+
+const message = "Your saved game couldn't be read, so this is a new one."
+const damaged = `{"household":`
+const first_release_save: Str = embed "first_release_save.json"
+const old_mix_save: Str = embed "old_mix_save.json"
+
+fn open_with(saved: Str) -> BrowserTab {
+  tab = open_blank_tab()
+  tab.store(:local, "footsteps", saved)
+  tab.visit("/")
+  tab
+}
+
+fn is_told(tab: BrowserTab) -> Bool {
+  wait(1s)
+  tab.has_text(css("body"), message)
+}
+
+test "the message stays until the new game is saved, and the old text is set aside" {
+  saved = each(damaged, "null", old_mix_save.replace(`"pace":830`, `"pace":831`)[..])
+  tab = meet_everyone()
+  tab.store(:local, "footsteps", saved, is_heard: false)
+  tab.reload()
+  wait(1m)
+  expect is_told(tab) and tab.is_disabled("You've met 0 of 4")
+  tab.click("Listen to Pip")
+  expect not is_told(tab) and tab.is_disabled("You've met 1 of 4") and not Speaker.heard.is_empty()
+  tab.reload()
+  expect not is_told(tab) and tab.is_disabled("You've met 1 of 4")
+  expect tab.stored(:local, "footsteps.unread") == saved
+}
+
+test "the message is added to a live region that's already on the page" {
+  tab = open_with(damaged)
+  expect tab.attribute(css(".toasts"), "aria-live") == "polite" and tab.count(css(".toast")) == 0
+  expect is_told(tab) and tab.has_text(css(".toasts"), message)
+}
+
+test "dismissing the message saves nothing" {
+  tab = open_with(damaged)
+  expect is_told(tab)
+  tab.click(each("OK", "Dismiss"))
+  expect not is_told(tab) and tab.stored(:local, "footsteps") == damaged
+}
+
+test "the message goes when another tab saves the new game, but not when a save fails" {
+  tab = open_with(damaged)
+  if each(true, false) {
+    expect is_told(tab)
+    open_tab("/").click("Listen to Pip")
+    expect not is_told(tab)
+  } else {
+    tab.set_storage_full(true)
+    tab.click("Listen to Pip")
+    expect is_told(tab) and tab.stored(:local, "footsteps") == damaged
+  }
+}
+
+test "a tab that's open when the save is damaged keeps its game, and doesn't call it a new one" {
+  tab = open_with(old_mix_save)
+  results = saved_game(tab).finished_attempts()
+  tab.click("Tue")
+  tab.store(:local, "footsteps", damaged, is_heard: each(true, false))
+  expect not is_told(tab)
+  tab.click("Prick up your ears")
+  expect not is_told(tab) and saved_game(tab).finished_attempts() == results
+  expect tab.stored(:local, "footsteps.unread") == damaged
+}
+
+test "a first visit and a good save show no message" {
+  expect not is_told(open_tab("/"))
+  tab = meet_everyone()
+  tab.reload()
+  expect not is_told(tab) and tab.is_visible("On to Monday evening")
+  expect not is_told(open_with(old_mix_save))
+}
+
+test "the first release's game shows no message, and carries on with the walks that it had" {
+  tab = open_with(first_release_save)
+  expect not is_told(tab)
+  before = visits_on(tab, :monday)
+  tab.click("Mon")
+  expect tab.texts(css(".panel button")) == ["Carry on from walk 3"]
+  tab.click("Carry on from walk 3")
+  give(tab, :bark)
+  expect tab.is_visible("Oh dear. You barked at Abuela.") and visits_on(tab, :monday) == before
+}
+
+test "the message is in view and covers no control, on a phone too" {
+  set_time_limit(120s)
+  (width, height) = each((320, 640), (390, 800), (800, 360), (1280, 800))
+  tab = open_with(damaged)
+  tab.resize(width, height)
+  expect is_told(tab)
+  toast = tab.bounding_box(css(".toast"))
+  expect toast.x >= 0.0 and toast.x + toast.width <= F64(width)
+  expect toast.y >= 0.0 and toast.y + toast.height <= F64(height)
+  expect not tab.bounding_boxes(css("main button, [role=tab]")).any(box => box.overlaps(toast))
+}

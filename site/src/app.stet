@@ -3,6 +3,7 @@ import widgets/dialog
 import widgets/tabs
 import widgets/toasts
 import ./evening { Evening }
+import ./game { keeps_results }
 import ./keys
 import ./panels/meet { Meet }
 import ./panels/sound_strip { SoundStrip }
@@ -23,7 +24,12 @@ claim before session.save(next) {
   next.household == session.progress.household or dialog.confirm returned true
 }
 
-// Nothing goes around that, or around the check for a stale tab.
+// Nor does she lose a finished evening, except by finishing it again.
+claim before session.save(next) {
+  keeps_results(session.progress, next) or dialog.confirm returned true
+}
+
+// Nothing goes around those, or around the check for a stale tab.
 claim never uses Storage.set except [session.save, sound_strip.show_sound]
 
 // Every walk that's heard goes through stage.play, and so has its claims.

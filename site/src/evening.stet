@@ -47,10 +47,58 @@ pub spec fn is_as_hard_as_promised(visit: Visit, evening: Evening, household: Ho
   if visit.walker is :stranger(gait) { is_apart_by(traits, gait, household) } else { true }
 }
 
+spec fn is_in_new_shoes(visit: Visit) -> Bool { visit.setting.shoes is :clogs | :wellies }
+
+spec fn is_in_own_shoes(visit: Visit) -> Bool {
+  visit.walker is :member(member) and visit.setting.shoes == member.usual_shoes
+}
+
+// Each evening's mix of shoes, written out apart from its plan. The other visits are in shoes like
+// the family's that aren't the walker's own.
+spec fn has_promised_mix(visits: [Visit], evening: Evening) -> Bool {
+  (own, new) = match evening {
+    :monday => (4, 1)
+    :tuesday | :wednesday | :thursday => (2, 2)
+    :friday => (0, 2)
+  }
+
+  visits.count(visit => is_in_own_shoes(visit)) == own
+    and visits.count(visit => not visit.is_stranger() and is_in_new_shoes(visit)) == new
+    and visits.count(visit => visit.is_stranger() and is_in_new_shoes(visit)) == 1
+}
+
+// Family and strangers both come in new shoes, and both come in shoes like the family's.
+spec fn shoes_settle_nothing(visits: [Visit]) -> Bool {
+  visits.any(visit => visit.is_stranger() and is_in_new_shoes(visit))
+    and visits.any(visit => visit.is_stranger() and not is_in_new_shoes(visit))
+    and visits.any(visit => not visit.is_stranger() and is_in_new_shoes(visit))
+    and visits.any(visit => not visit.is_stranger() and not is_in_new_shoes(visit))
+}
+
+proof fn mix_settles_nothing(visits: [Visit], evening: Evening) {
+  require visits.size == 12 and visits.count(visit => visit.is_stranger()) == 4
+  require has_promised_mix(visits, evening)
+  claim shoes_settle_nothing(visits)
+
+  prove visits.count(visit => not visit.is_stranger()) == 8
+}
+
+// Naming the member that a stranger walks most like is never also naming the shoes' owner.
+spec fn keeps_clues_apart(visit: Visit, household: Household) -> Bool {
+  if visit.walker is :stranger(gait) {
+    visit.setting.shoes != stranger.resemblance(gait, household).member.usual_shoes
+  } else {
+    true
+  }
+}
+
 pub fn Evening.draw_visits(self, household: Household, edit rng: Rng) -> List<Visit> {
   claim result.size == 12 and result.count(visit => visit.is_stranger()) == 4
   claim every visit in result { is_fair(visit, household) }
   claim every visit in result { is_as_hard_as_promised(visit, self, household) }
+  claim every visit in result { keeps_clues_apart(visit, household) }
+  claim has_promised_mix(result, self)
+  claim shoes_settle_nothing(result)
 
   // The order is a shuffle's, which nothing rearranges afterward.
   claim any Rng.shuffle<Visit>(_, shuffled) returned _ { shuffled == result }
@@ -58,13 +106,24 @@ pub fn Evening.draw_visits(self, household: Household, edit rng: Rng) -> List<Vi
   family = @family_visits(edit rng)
   strangers = @stranger_visits(household, edit rng)
   prove family.count(visit => visit.is_stranger()) == 0
+  prove family.count(visit => visit.is_stranger() and is_in_new_shoes(visit)) == 0
+  prove family.count(visit => not visit.is_stranger() and is_in_new_shoes(visit))
+    == family.count(visit => is_in_new_shoes(visit))
+  prove strangers.count(visit => is_in_own_shoes(visit)) == 0
+  prove strangers.count(visit => not visit.is_stranger() and is_in_new_shoes(visit)) == 0
+  prove strangers.count(visit => visit.is_stranger() and is_in_new_shoes(visit)) == 1
   var visits = family + strangers
+  prove has_promised_mix(visits, self)
   rng.shuffle(edit visits)
+  proof mix_settles_nothing(visits, self)
   visits
 }
 
 fn Evening.family_visits(self, edit rng: Rng) -> List<Visit> {
   claim result.size == family_count and result.all(visit => not visit.is_stranger())
+  claim result.count(visit => is_in_own_shoes(visit)) == plan(self).own
+  claim result.count(visit => is_in_new_shoes(visit))
+    == family_count - plan(self).own - plan(self).borrowed
 
   // Everyone comes at least once. The other turns are drawn freely, so counting doesn't name them.
   var members = Member.all.map(member => member)
@@ -73,6 +132,10 @@ fn Evening.family_visits(self, edit rng: Rng) -> List<Visit> {
 
   var visits = List<Visit>()
   for turn in 0..family_count {
+    invariant visits.count(visit => is_in_own_shoes(visit)) == min(turn, plan(self).own)
+    invariant visits.count(visit => is_in_new_shoes(visit))
+      == max(0, turn - plan(self).own - plan(self).borrowed)
+
     member = members[turn]
     shoes = if turn < plan(self).own {
       member.usual_shoes
@@ -92,6 +155,8 @@ fn Evening.stranger_visits(self, household: Household, edit rng: Rng) -> List<Vi
   claim result.size == stranger_count and result.all(visit => visit.is_stranger())
   claim every visit in result { is_fair(visit, household) }
   claim every visit in result { is_as_hard_as_promised(visit, self, household) }
+  claim every visit in result { keeps_clues_apart(visit, household) }
+  claim result.count(visit => is_in_new_shoes(visit)) == stranger_count - plan(self).disguised
 
   // Each trait is one stranger's tell.
   var tells = Trait.all.map(tell => tell)
@@ -124,10 +189,14 @@ fn Evening.setting_for(self, shoes: Shoes, edit rng: Rng) -> Setting {
 }
 
 fn anothers_shoes(member: Member, edit rng: Rng) -> Shoes {
+  claim result != member.usual_shoes and result is not :clogs | :wellies
+
   pick(Member.all.filter(other => other != member), edit rng).usual_shoes
 }
 
 fn new_shoes(edit rng: Rng) -> Shoes {
+  claim result is :clogs | :wellies
+
   pick(Shoes.all.filter(shoes => owner_of(shoes) is none), edit rng)
 }
 

@@ -27,8 +27,28 @@ pub type Game {
   }
   // Nothing that happens in a game changes how the family walks.
   claim every method { @household == old @household }
+  claim every method { keeps_results(old self, self) }
 
 pub Game is Json
+
+// Every result is still there, unless a new try at that evening has just had its twelfth answer.
+pub spec fn keeps_results(was: Game, now: Game) -> Bool {
+  every evening: Evening {
+    if was.finished_block(evening) is some(earned) {
+      now.finished_block(evening) is some(kept)
+        and (kept == earned or was.block(evening) is some(retry) and finishes(retry, kept))
+    } else {
+      true
+    }
+  }
+}
+
+spec fn finishes(was: Block, now: Block) -> Bool {
+  was.answers.size == 11
+    and now.answers.size == 12
+    and now.visits == was.visits
+    and now.answers[..11] == was.answers
+}
 
 pub fn Game.new(family: Family, seed: u64) -> Game {
   var rng = random.new(seed)
@@ -54,11 +74,19 @@ pub fn Game.block(self, evening: Evening) -> read Block? {
 
 // The evening's result, which stands while it's being tried again.
 pub fn Game.finished_block(self, evening: Evening) -> read Block? {
+  claim if result is some(block) { block.answers.size == 12 }
+  claim if @block(evening) is some(latest) and latest.answers.size == 12 { result == latest }
+
   block = try @blocks.get(evening)
   if block.is_finished() { block } else { none }
 }
 
-pub fn Game.is_retrying(self, evening: Evening) -> Bool { @retries.has(evening) }
+pub fn Game.is_retrying(self, evening: Evening) -> Bool {
+  claim result
+    == (@finished_block(evening) is not none and @block(evening) != @finished_block(evening))
+
+  @retries.has(evening)
+}
 
 // Draws new visits for the evening, in place of any unfinished try. It does nothing until the whole
 // family has been met.
@@ -109,7 +137,12 @@ pub fn Game.answer(edit self, evening: Evening, position: Int, answer: Answer) -
 }
 
 // Drops a new try at a finished evening, if there is one.
-pub fn Game.give_up(edit self, evening: Evening) { _ = @retries.swap_remove(evening) }
+pub fn Game.give_up(edit self, evening: Evening) {
+  claim every other: Evening { other == evening or @block(other) == (old self).block(other) }
+  claim identical(@blocks, old @blocks) and not @is_retrying(evening)
+
+  _ = @retries.swap_remove(evening)
+}
 
 pub fn Game.finished_attempts(self) -> List<Attempt> {
   Evening.all.flat_map(evening => @finished_block(evening)?.attempts() else [])

@@ -33,8 +33,11 @@ before then, you come back to the try as to any unfinished evening, and "Give up
 it and shows the old result. Meeting a new family forgets everything, after a yes.
 
 If the saved game can't be read, the page starts a new one and says so, until you dismiss the message
-or the new game is first saved. The old text is then kept under "footsteps.unread". Games that earlier
-versions saved still load, and their evenings keep the walks and the mix of shoes that they had.
+or the new game is first saved. The old text is then kept under "footsteps.unread". A tab that was
+already open keeps its own game, and so says nothing.
+
+Games that earlier versions saved still load, and their evenings keep the walks and the mix of shoes
+that they had. A try that has no answers yet is dealt afresh whenever it's begun.
 
 ## The rules
 
@@ -93,11 +96,20 @@ strangers come in unfamiliar shoes, and both come in shoes like the family's.
 | Tuesday to Thursday | 2 | 4 | 2 | 3 | 1 |
 | Friday | 0 | 6 | 2 | 3 | 1 |
 
+- Proved, of every evening that's drawn: that rule, and every count in the table.
+
 **A stranger never wears the shoes of the member they walk most like,** since naming that member
 wouldn't show which clue was followed.
+- Proved, of every evening that's drawn, for the member that the page says they walk most like.
 
 **A finished result is lost only by finishing that evening again, or by saying yes to a new family.**
 No other press loses it, in this tab or a stale one.
+- Proved: without a yes, every save keeps each result of the game that its tab has, unless it adds the
+  twelfth answer to a new try at that evening. That answer does make the try the result, and an
+  unfinished try never is one. Giving up drops just that evening's try.
+- Checked on every save: that the tab isn't stale, as below.
+- Only tested: what Week and the evenings then show, and when "Give up this try" is offered.
+- A tab that's still running an earlier version of the page isn't held to this.
 
 These are also proved:
 - An evening can begin just when all four of the family have been met.
@@ -115,9 +127,10 @@ Checked as the page runs: a saved game is tested against its claims whenever it'
 changes the game only if what's saved is still what that tab has shown. If it isn't, the press does
 nothing, and the tab shows the newer game.
 
-The rest is only tested: the other scores, each evening's mix of shoes, the words, the drawings, that
-each family is dealt afresh, that the page names nobody in the dark and plays the walk that it then
-reveals, and reloads, damaged saves, double clicks and two tabs at once.
+The rest is only tested: the other scores, the words, the drawings, that each family is dealt afresh,
+that the page names nobody in the dark and plays the walk that it then reveals, and reloads, older and
+damaged saves, double clicks and two tabs at once. The message about a damaged save is tested to be
+added to a live region, but hasn't been tried with a screen reader.
 
 Nobody has listened to it yet. The sounds were checked by measuring and drawing their samples, and
 the minimum differences are a judgment that hasn't been tried on players.
@@ -134,4 +147,5 @@ All of it is in site/src, but for the one script in site/test.
 | picture/ | The house, the dog, the walkers and the rhythm drawings, in SVG |
 | app, panels/, words | The screens and what they say |
 
-It uses Stet's look, icons, tabs, dialog, shortcuts and data_table. No part that fits was left out.
+It uses Stet's look, icons, tabs, dialog, toasts, shortcuts and data_table. No part that fits was left
+out.

@@ -22,7 +22,13 @@ It's written in Stet, whose pages are experimental. It has been tried only in Ch
    the rhythm on two thirds of those, and you learned the rhythm. Follow the shoes on more than half,
    and you learned the shoes. Barking at family in unfamiliar shoes counts as following the shoes.
    Each evening gets a verdict, though Monday's rests on just seven such walks. One evening's verdict
-   can be luck, and the week's is surer.
+   can be luck, and the week's is surer. Under the verdict is how many strangers got past you, and in
+   which traits they differed from the member you named. A button opens the lesson for the commonest.
+4. **Practice a trait.** Each of a lesson's ten rounds plays a member and a stranger in the dark, who
+   differ only in that trait. Say which was the member (keys 1 and 2). R plays both again, and N goes
+   on. Two right answers in a row at one level move it up, from Easy to Medium to Hard, and a wrong
+   one moves it down. The score is the number of right answers on Hard, and three of the possible six
+   is a pass.
 
 "Show the sound" draws each walk in the dark, for playing by eye. The game is saved in the browser
 after every answer, though a browser that's killed can lose the last minute.
@@ -31,6 +37,9 @@ after every answer, though a browser that's killed can lose the last minute.
 and none of the new answers, until the twelfth replaces it, for better or worse. If you leave or reload
 before then, you come back to the try as to any unfinished evening, and "Give up this try" there drops
 it and shows the old result. Meeting a new family forgets everything, after a yes.
+
+A lesson is saved only by its tenth answer, as that trait's latest score, and its best if it is. Leaving
+or reloading before then drops it. What another tab saves doesn't, unless it's a new family.
 
 If the saved game can't be read, the page starts a new one and says so, until you dismiss the message
 or the new game is first saved. The old text is then kept under "footsteps.unread". A tab that was
@@ -110,6 +119,21 @@ No other press loses it, in this tab or a stale one.
 - Checked on every save: that the tab isn't stale, as below.
 - Only tested: what Week and the evenings then show, and when "Give up this try" is offered.
 - A tab that's still running an earlier version of the page isn't held to this.
+
+**In a lesson, only its trait tells a round's two walks apart.** Until the answer, nothing else that's
+heard or shown gives away which is the member. The stranger is higher or lower by exactly the level's
+gap, and like any stranger differs from every member by the minimum in at least one trait. Both walks
+have the same shoes, floor and bag, and the shoes are never the member's own.
+
+| Gap in ms | Easy | Medium | Hard |
+|-|-|-|-|
+| Pace | 220 | 165 | 110 |
+| Unevenness | 80 | 60 | 40 |
+| Heel to toe | 80 | 60 | 40 |
+| Scuff | 130 | 98 | 65 |
+
+**Practice never changes an evening's walks, answers or result, and an evening never changes a lesson's
+scores.**
 
 These are also proved:
 - An evening can begin just when all four of the family have been met.

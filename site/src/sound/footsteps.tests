@@ -154,3 +154,28 @@ test "no two settings sound the same, and none is too loud" {
     }
   }
 }
+
+// How loud each heel is, in decibels.
+fn heel_levels(gait: Gait, setting: Setting) -> List<F64> {
+  levels = render(gait, setting).outline(1)
+  heels_of(gait).map(heel => 20.0 * levels[heel..heel + 20].sum().log10())
+}
+
+test "a change to one trait leaves every heel as loud as it was" {
+  set_time_limit(120s)
+  gait = notched[1]
+  changed = each(
+    Gait { ..gait, pace: 830 },
+    Gait { ..gait, unevenness: 40 },
+    Gait { ..gait, roll: 165 },
+    Gait { ..gait, scuff: 0 },
+  )
+  for shoes in Shoes.all {
+    for floor in Floor.all {
+      before = heel_levels(gait, Setting { shoes, floor })
+      for step, level in heel_levels(changed, Setting { shoes, floor }) {
+        expect (level - before[step]).abs() < 1.0
+      }
+    }
+  }
+}

@@ -8,8 +8,11 @@ pub const sample_rate = 1000 * samples_per_ms
 
 pub type Track { pub readonly samples: List<F32>, noise: Rng }
 
+// Every track has the same noise, or two walks in one setting would differ in grain and loudness.
+const noise_seed = 2000
+
 pub fn Track.new(length: Int) -> Track {
-  Track { samples: List.filled(length * samples_per_ms, F32(0)), noise: random.new(length) }
+  Track { samples: List.filled(length * samples_per_ms, F32(0)), noise: random.new(noise_seed) }
 }
 
 pub fn Track.length(self) -> Int { @samples.size / samples_per_ms }

@@ -65,6 +65,7 @@ p { margin: 0 }
 
 .panel {
   display: grid;
+  grid-template-columns: minmax(0, 1fr);
   align-content: start;
   gap: 16px;
   padding: 20px;

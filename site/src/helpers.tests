@@ -1,6 +1,6 @@
 // What the page tests share: a speaker to listen to, and ways to play and to read the drawings.
 import json
-import test_tabs { BrowserTab, css, open_tab, wait }
+import test_tabs { BrowserTab, css, open_blank_tab, open_tab, wait }
 import ./evening { Evening }
 import ./gait { Gait }
 import ./game { Game }
@@ -66,6 +66,14 @@ pub fn game_retrying(barks: Int) -> Game {
   game.begin(:monday, 2)
   for position in 0..barks { expect game.answer(:monday, position, :bark) }
   game
+}
+
+pub fn open_with(game: Game) -> BrowserTab {
+  tab = open_blank_tab()
+  tab.store(:local, "footsteps", json.encode(game))
+  tab.visit("/")
+  tab.set_frame_rate(4)
+  tab
 }
 
 pub fn meet_everyone() -> BrowserTab {

@@ -1,9 +1,8 @@
 // Trying a finished evening again.
-import json
-import test_tabs { BrowserTab, css, open_blank_tab, wait }
-import ./game { Game }
+import test_tabs { BrowserTab, css, wait }
 import ./helpers {
-  FakeSpeaker, begin, game_retrying, give, go_on, meet_everyone, play, saved_game, visits_on,
+  FakeSpeaker, begin, game_retrying, give, go_on, meet_everyone, open_with, play, saved_game,
+  visits_on,
 }
 import ./sound/speaker { Speaker }
 import ./visit { Visit }
@@ -29,14 +28,6 @@ fn try_again_badly(tab: BrowserTab) -> List<Visit> {
 
   tab.reload()
   visits
-}
-
-fn open_with(game: Game) -> BrowserTab {
-  tab = open_blank_tab()
-  tab.store(:local, "footsteps", json.encode(game))
-  tab.visit("/")
-  tab.set_frame_rate(4)
-  tab
 }
 
 // Opens Week, where Monday should be the only finished evening.

@@ -1,4 +1,4 @@
-.logbook { order: 2; grid-column: 1 / -1; grid-template-columns: minmax(0, 1fr) }
+.logbook { order: 2; grid-column: 1 / -1 }
 .rhythm { width: 200px }
 .right { color: var(--right) }
 .wrong { color: var(--wrong) }

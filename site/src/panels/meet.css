@@ -3,8 +3,10 @@
 .member > :global(svg:last-child) { color: var(--lamp) }
 .current { border-color: var(--lamp) }
 .about { display: grid; flex: 1; min-width: 0 }
-.name { display: flex; align-items: baseline; gap: 8px }
+.name { display: flex; flex-wrap: wrap; align-items: baseline; gap: 0 8px }
 .name strong { font: 700 1.15rem var(--font-heading) }
 .badge { align-self: center; margin-inline-start: auto; padding-block: 0; font-size: .72rem }
 .about :global(.shoe-icon) { margin: -10px 0 -2px }
 .about small { color: var(--dim); font-size: .8rem }
+
+@media (max-width: 359px) { .member { gap: 8px; padding-inline: 6px; --portrait-size: 44px } }

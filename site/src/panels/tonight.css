@@ -1,4 +1,4 @@
-.prints { display: grid; grid-template-columns: repeat(12, 1fr); gap: 4px; margin: 0; padding: 0 }
+.prints { display: grid; grid-template-columns: repeat(12, minmax(0, 1fr)); gap: 4px; margin: 0; padding: 0 }
 
 .prints li {
   display: grid;
@@ -10,6 +10,7 @@
   border-radius: 50%;
 }
 
+.prints li > :global(svg) { max-width: 100%; height: auto }
 .prints .current { border-color: var(--lamp); box-shadow: 0 0 10px #f2b65a88 }
 .prints .right { border-color: transparent; background: var(--right); color: var(--night) }
 .prints .wrong { border-color: var(--wrong); color: var(--wrong) }
@@ -46,3 +47,5 @@
   .answer:not(.bark) { justify-content: start }
   .answer { display: flex; align-items: center; min-height: 56px; padding: 6px 10px }
 }
+
+@media (max-width: 359px) { .answer { gap: 6px; padding-inline: 6px; font-size: 1rem } }

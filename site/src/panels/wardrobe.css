@@ -12,3 +12,9 @@
 }
 
 .option[aria-pressed="true"] { border-color: var(--lamp); background: #4d4050 }
+
+/* Seven pairs of shoes need the whole width of a small phone. */
+@media (max-width: 359px) {
+  .options { flex-wrap: wrap; row-gap: 0 }
+  .options > span { flex-basis: 100% }
+}

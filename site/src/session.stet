@@ -1,6 +1,7 @@
 // The saved game, and where the player is in it.
 import storage
 import widgets/toasts
+import ./block { Block }
 import ./evening { Evening }
 import ./game { Game }
 import ./household { Member }
@@ -22,6 +23,16 @@ var first_game = Game(:okafor, fresh_seed())
 live saved = storage.slot("footsteps", @first_game, on.outside_change: open(@screen))
 
 pub live progress = @saved.value
+
+// The finished evening whose results are on the screen, if any are.
+pub live results: Block? = if @screen is :evening(evening)
+    and @phase == :resting
+    and @progress.block(evening) is some(block)
+    and block.is_finished() {
+  block
+} else {
+  none
+}
 
 // A toast that has a button goes when its task stops, which is once the new game has been saved.
 task tell_of_unreadable_save {

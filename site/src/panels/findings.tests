@@ -1,7 +1,8 @@
 import test_tabs { BrowserTab, css, wait }
 import ../evening { Evening }
 import ../helpers {
-  FakeSpeaker, button_for, drawn_gait, meet_everyone, play, saved_game, visits_on,
+  FakeSpeaker, button_for, drawn_gait, game_after, game_retrying, meet_everyone, open_with, play,
+  saved_game, visits_on,
 }
 import ../sound/footsteps
 import ../sound/speaker { Speaker }
@@ -110,4 +111,17 @@ test "a dog who knows the walks is told so, and can go over the evening or try a
   wait(1s)
   tab.click("Try it again")
   expect tab.is_visible("Walk 1 of 12: who is it?") and visits_on(tab, :friday) != visits
+}
+
+test "the stairs are lit beside results, and dark before an evening or a new try" {
+  (game, screen, is_lit) = each(
+    (game_after(:okafor, 12), "Mon", true),
+    (game_after(:okafor, 12), "Week", true),
+    (game_after(:okafor, 12), "Tue", false),
+    (game_after(:okafor, 11), "Mon", false),
+    (game_retrying(3), "Mon", false),
+  )
+  tab = open_with(game)
+  tab.click(screen)
+  expect tab.count(css(".stairwell.lit")) == if is_lit { 1 } else { 0 }
 }

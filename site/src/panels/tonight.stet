@@ -13,9 +13,7 @@ import ./logbook { Logbook }
 import ./outcome { Outcome }
 
 pub view Tonight(evening: Evening) {
-  if session.phase == :resting
-      and session.progress.block(evening) is some(block)
-      and block.is_finished() {
+  if session.results is some(block) {
     <Results block={block}/>
     <Logbook block={block}/>
   } else {

@@ -45,3 +45,34 @@ test "an evening, its results and Week all fit" {
   give(tab, :bark)
   expect_fit(tab)
 }
+
+// Friday has the longest entries, since its walkers carry bags.
+fn game_with_friday() -> Game {
+  var game = game_after(:tanaka, 0)
+  game.begin(:friday, 1)
+  for position, visit in copy game.block(:friday)?.visits else [] {
+    given = if position % 2 == 0 { visit.right_answer() } else { :name(:gran) }
+    expect game.answer(:friday, position, given)
+  }
+
+  game
+}
+
+// This one used to be 2,762 px high at a width of 320, and 2,462 at 390.
+test "the logbook is at most 1,000 px high, and has all that it has on a wide screen" {
+  set_time_limit(120s)
+  tab = open_with(game_with_friday())
+  tab.click("Fri")
+  cells = tab.texts(css("tbody td"))
+  tab.resize(each(320, 390), 640)
+  logbook = tab.bounding_box(css(".logbook"))
+  expect logbook.height <= 1000.0 and tab.texts(css("tbody td")) == cells
+  expect tab.is_visible("Sort by") and tab.bounding_boxes(css("tbody .signature")).size == 12
+
+  boxes = tab.bounding_boxes(css("tbody td"))
+  expect boxes.size == 12 * 6
+  for i, box in boxes {
+    expect box.width > 20.0 and box.x + box.width <= logbook.x + logbook.width
+    expect not boxes[..i].any(earlier => earlier.overlaps(box))
+  }
+}

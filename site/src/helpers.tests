@@ -68,6 +68,22 @@ pub fn game_retrying(barks: Int) -> Game {
   game
 }
 
+// Ada and Otis walk as they do in the cases of the ticket that added lessons.
+pub const known_household = """
+  \{"family":"okafor","gaits":[
+    \{"pace":830,"unevenness":80,"roll":165,"scuff":195},
+    \{"pace":610,"unevenness":40,"roll":85,"scuff":65},
+    \{"pace":720,"unevenness":0,"roll":125,"scuff":130},
+    \{"pace":500,"unevenness":120,"roll":45,"scuff":0}]}
+  """
+
+// That household has been met, and `blocks` is the JSON of any evenings.
+pub fn known_game(blocks: Str = "") -> Game {
+  met = `["gran","mother","father","child"]`
+  json.try_decode<Game>("\{\"household\":{known_household},\"met\":{met},\"blocks\":[{blocks}]}")
+    else panic("the game can't be read")
+}
+
 pub fn open_with(game: Game) -> BrowserTab {
   tab = open_blank_tab()
   tab.store(:local, "footsteps", json.encode(game))

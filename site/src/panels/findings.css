@@ -1,7 +1,13 @@
 .verdict { display: grid; gap: 4px }
 h3 { color: var(--lamp); font-size: 1.45rem }
 
-.clues { display: grid; gap: 8px; padding: 12px 14px; border-radius: 12px; background: var(--raised) }
+.slips p:first-child { font-weight: 600 }
+.slips .note { margin-top: -6px; font-size: .875rem }
+.slips ul { display: flex; justify-content: space-between; margin: 0; padding: 0; list-style: none }
+.slips li { display: grid; justify-items: center; margin: 0; font-size: .875rem }
+.slips strong { color: var(--lamp); font-size: 1.3rem; line-height: 1.2 }
+
+.slips, .clues { display: grid; gap: 8px; padding: 12px 14px; border-radius: 12px; background: var(--raised) }
 .split-bar { display: flex; height: 16px; overflow: hidden; border-radius: 8px }
 .split-bar span { background: currentColor }
 .clues ul { display: flex; justify-content: space-between; margin: 0; padding: 0; list-style: none }

@@ -1,6 +1,9 @@
-// What some answers show: the verdict, the evidence for it, and the scores.
+// What some answers show: the verdict, what slipped past, the evidence, and the scores.
 import ../block { Attempt }
+import ../gait { Trait }
+import ../household { Household }
 import ../report { Condition, Evidence, Score, Verdict }
+import ../slips
 
 table headline(verdict: Verdict) -> Str {
   :rhythm => "You learned the rhythm."
@@ -16,13 +19,14 @@ table advice(verdict: Verdict) -> Str {
   :unsure => "Visit the family again, and start with their pace."
 }
 
-pub view Findings(attempts: [Attempt]) {
+pub view Findings(attempts: [Attempt], household: Household) {
   live evidence = report.weigh(attempts)
 
   <div class="verdict">
     <h3>{headline(@evidence.verdict())}</h3>
     <p class="note">{advice(@evidence.verdict())}</p>
   </div>
+  <Slips attempts={attempts} household={household}/>
   <Clues evidence={@evidence}/>
   <dl class="scores">
     <ScoreLine label="You, in all" score={report.score(attempts)}/>
@@ -34,6 +38,26 @@ pub view Findings(attempts: [Attempt]) {
       if score.total > 0 { <ScoreLine label={condition.label} score={score}/> }
     }
   </dl>
+}
+
+view Slips(attempts: [Attempt], household: Household) {
+  live let_in = slips.strangers_let_in(attempts)
+
+  <div class="slips">
+    if @let_in == 0 {
+      <p>"No stranger got past you."</p>
+    } else {
+      <p>"{@let_in.with_noun("stranger", "strangers")} got past you."</p>
+      <p class="note">"How they differed from the one you named:"</p>
+      <ul>
+        for quality in Trait.all {
+          <li>
+            "{quality.label} " <strong>"{slips.times_missed(quality, attempts, household)}"</strong>
+          </li>
+        }
+      </ul>
+    }
+  </div>
 }
 
 view Clues(evidence: Evidence) {

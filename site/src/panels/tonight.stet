@@ -28,7 +28,7 @@ view Heading(evening: Evening) {
 view Results(block: Block) {
   <section class="panel">
     <Heading evening={block.evening}/>
-    <Findings attempts={block.attempts()}/>
+    <Findings attempts={block.attempts()} household={block.household}/>
     <div class="onward">
       <button class="large" on.click={session.try_again(block.evening)}>"Try it again"</button>
       if block.evening.next() is some(next) {

@@ -42,7 +42,7 @@ pub view Week(game: Game) {
         "Finish an evening, and this will show whether you're learning the walks or only the shoes."
       </p>
     } else {
-      <Findings attempts={@attempts}/>
+      <Findings attempts={@attempts} household={game.household}/>
     }
     <button on.click={ask_to_move()}>"Meet a new family"</button>
   </section>

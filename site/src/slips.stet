@@ -1,0 +1,36 @@
+// The strangers who were taken for family, and the traits that should have given them away.
+import ./block { Attempt }
+import ./gait { Gait, Trait }
+import ./household { Household }
+
+pub fn strangers_let_in(attempts: [Attempt]) -> Int {
+  claim result == attempts.count(attempt => attempt.visit.is_stranger() and attempt.answer != :bark)
+
+  attempts.count(attempt => attempt.reaction() == :startled)
+}
+
+// How many of those strangers differ by the minimum in this trait from the member who was named.
+pub fn times_missed(quality: Trait, attempts: [Attempt], household: Household) -> Int {
+  claim result == attempts.count(
+    attempt => attempt.visit.walker is :stranger(gait)
+      and attempt.answer is :name(named)
+      and differ_by_minimum(quality, gait, household.gait_of(named))
+  )
+
+  attempts.count(attempt => was_missed(quality, attempt, household))
+}
+
+fn was_missed(quality: Trait, attempt: Attempt, household: Household) -> Bool {
+  (:stranger(gait), :name(named)) = (attempt.visit.walker, attempt.answer) else return false
+  (gait.get(quality) - household.gait_of(named).get(quality)).abs() >= quality.notch
+}
+
+// The minimum amounts are written out here, apart from the code that counts by them.
+spec fn differ_by_minimum(quality: Trait, a: Gait, b: Gait) -> Bool {
+  match quality {
+    :pace => (a.pace - b.pace).abs() >= 110
+    :unevenness => (a.unevenness - b.unevenness).abs() >= 40
+    :roll => (a.roll - b.roll).abs() >= 40
+    :scuff => (a.scuff - b.scuff).abs() >= 65
+  }
+}

@@ -200,6 +200,6 @@ fn new_shoes(edit rng: Rng) -> Shoes {
   pick(Shoes.all.filter(shoes => owner_of(shoes) is none), edit rng)
 }
 
-fn pick<T: Copy>(choices: [T], edit rng: Rng) -> T {
+pub fn pick<T: Copy>(choices: [T], edit rng: Rng) -> T {
   rng.choice(choices) else panic("there's always something to choose")
 }

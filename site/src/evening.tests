@@ -1,4 +1,5 @@
 import random
+import ./helpers { expect_even }
 import ./visit { Answer }
 
 fn visits_on(evening: Evening, seed: Int) -> List<Visit> {
@@ -30,16 +31,6 @@ test "floors change from Wednesday, and bags come from Thursday" {
   visits = visits_on(evening, 1) + visits_on(evening, 2) + visits_on(evening, 3)
   expect Set.of(visits.map(visit => visit.setting.floor)).size == floors
   expect Set.of(visits.map(visit => visit.setting.bag)).size == bags
-}
-
-// Expects `kinds` different values, each within four standard deviations of an equal share.
-fn expect_even<T: Key + Copy + Owned>(values: [T], kinds: Int) {
-  var times_seen = Map<T, Int>()
-  for value in values { times_seen.get_or_insert(value, 0) += 1 }
-  expect times_seen.size == kinds
-
-  share = F64(values.size) / F64(kinds)
-  for _, times in times_seen { expect (F64(times) - share).abs() < 4.0 * share.sqrt() }
 }
 
 fn many_draws_of(evening: Evening) -> List<List<Visit>> {

@@ -33,6 +33,17 @@ pub fn Gait.get(self, quality: Trait) -> Int {
   }
 }
 
+pub fn Gait.changed(self, quality: Trait, value: Int) -> Gait {
+  require quality.least <= value <= quality.most()
+
+  match quality {
+    :pace => Gait { ..self, pace: value }
+    :unevenness => Gait { ..self, unevenness: value }
+    :roll => Gait { ..self, roll: value }
+    :scuff => Gait { ..self, scuff: value }
+  }
+}
+
 pub const step_count = 10
 
 // When one foot starts to drag, lands on its heel and comes down on its toe.

@@ -129,3 +129,13 @@ pub fn play(tab: BrowserTab, evening: Evening, decide: fn(Visit) -> Answer) {
     go_on(tab)
   }
 }
+
+// Expects `kinds` different values, each within four standard deviations of an equal share.
+pub fn expect_even<T: Key + Copy + Owned>(values: [T], kinds: Int) {
+  var times_seen = Map<T, Int>()
+  for value in values { times_seen.get_or_insert(value, 0) += 1 }
+  expect times_seen.size == kinds
+
+  share = F64(values.size) / F64(kinds)
+  for _, times in times_seen { expect (F64(times) - share).abs() < 4.0 * share.sqrt() }
+}

@@ -2,9 +2,10 @@
 import json
 import test_tabs { BrowserTab, css, open_blank_tab, open_tab, wait }
 import ./evening { Evening }
-import ./gait { Gait }
+import ./gait { Gait, Trait }
 import ./game { Game }
 import ./household { Family, Member }
+import ./lesson { Lesson }
 import ./sound/speaker { Speaker }
 import ./visit { Answer, Visit }
 
@@ -82,6 +83,16 @@ pub fn known_game(blocks: Str = "") -> Game {
   met = `["gran","mother","father","child"]`
   json.try_decode<Game>("\{\"household\":{known_household},\"met\":{met},\"blocks\":[{blocks}]}")
     else panic("the game can't be read")
+}
+
+// A whole lesson, in which the rounds with these numbers, counting from 1, were answered wrongly.
+pub fn lesson_taken(game: Game, quality: Trait, wrong: [Int], seed: u64 = 1) -> Lesson {
+  var lesson = Lesson(game.household, quality, seed)
+  while lesson.waiting?.answer is some(right) {
+    lesson.answer(if wrong.has(lesson.turns.size + 1) { right.other() } else { right })
+  }
+
+  lesson
 }
 
 pub fn open_with(game: Game) -> BrowserTab {

@@ -1,10 +1,15 @@
-// All that's saved: the household, who has been met, and each evening's result and latest try.
+// All that's saved: the household, who has been met, each evening's result and latest try, and each
+// lesson's scores.
 import json { Json }
 import random
 import ./block { Attempt, Block }
 import ./evening { Evening }
+import ./gait { Trait }
 import ./household { Family, Household, Member }
+import ./lesson { Lesson, Mark }
 import ./visit { Answer }
+
+pub data Marks { latest: Mark, best: Mark } where latest <= best
 
 pub type Game {
   pub readonly household: Household,
@@ -13,6 +18,7 @@ pub type Game {
 
   // A new try at a finished evening waits here until it's finished too.
   retries: Map<Evening, Block> = Map(),
+  pub readonly marks: Map<Trait, Marks> = Map(),
 }
   // A block's strangers are strangers to the family that the dog lives with now.
   claim every evening, block in @blocks {
@@ -28,6 +34,8 @@ pub type Game {
   // Nothing that happens in a game changes how the family walks.
   claim every method { @household == old @household }
   claim every method { keeps_results(old self, self) }
+  // Only a lesson changes a lesson's scores.
+  claim every method except [record] { identical(@marks, old @marks) }
 
 pub Game is Json
 
@@ -142,6 +150,28 @@ pub fn Game.give_up(edit self, evening: Evening) {
   claim identical(@blocks, old @blocks) and not @is_retrying(evening)
 
   _ = @retries.swap_remove(evening)
+}
+
+// Keeps a finished lesson's score. It does nothing with a lesson that's unfinished, or that was
+// about another family.
+pub fn Game.record(edit self, lesson: Lesson) {
+  claim identical(self, Game { ..old self, marks: @marks })
+  claim every other: Trait {
+    other == lesson.quality or @marks.get(other) == (old @marks).get(other)
+  }
+
+  claim if lesson.turns.size == 10 and lesson.household == @household {
+    @marks.get(lesson.quality) is some(now)
+      and now.latest == lesson.score()
+      and now.best == max(now.latest, (old @marks).get(lesson.quality)?.best else 0)
+  } else {
+    identical(self, old self)
+  }
+
+  if not lesson.is_finished() or lesson.household != @household { return }
+  latest = lesson.score()
+  best = max(latest, @marks.get(lesson.quality)?.best else 0)
+  @marks[lesson.quality] = Marks { latest, best }
 }
 
 pub fn Game.finished_attempts(self) -> List<Attempt> {

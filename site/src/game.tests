@@ -1,5 +1,5 @@
 import ./gait { Gait }
-import ./helpers { game_retrying }
+import ./helpers { game_after, game_retrying, lesson_taken }
 import ./report { Score }
 import ./visit { Visit }
 
@@ -65,6 +65,33 @@ test "a saved game reads back the same" {
   expect json.try_decode<Game>(json.encode(game_retrying(3))) == game_retrying(3)
 }
 
+test "a lesson's score becomes its trait's latest, and its best if it's higher" {
+  var game = game_retrying(3)
+  lessons: List<(List<Int>, Mark, Mark)> = [([5], 3, 3), ([], 6, 6), ([2, 6], 0, 6)]
+  for (wrong, latest, best) in lessons {
+    game.record(lesson_taken(game, :scuff, wrong))
+    expect Trait.all.map(quality => game.marks.get(quality))
+      == [none, none, none, some(Marks { latest, best })]
+  }
+
+  expect Game { ..game, marks: Map() } == game_retrying(3)
+  expect json.try_decode<Game>(json.encode(game)) == game
+}
+
+test "an unfinished lesson has no score, and nor does one about another family" {
+  var game = game_under_way()
+  game.record(Lesson(game.household, :pace, 1))
+  game.record(lesson_taken(game_after(:tanaka, 0), :pace, []))
+  expect game == game_under_way()
+}
+
+test "a saved score that no lesson could give isn't read" {
+  var game = game_under_way()
+  game.record(lesson_taken(game, :pace, []))
+  saved = json.encode(game).replace(`"best":6`, each(`"best":7`, `"best":5`))
+  expect json.try_decode<Game>(saved) is none
+}
+
 fn as_saved(gait: Gait) -> Text {
   Text(
     json.fill(
@@ -110,4 +137,10 @@ test "finished and unfinished evenings keep the mix of shoes that they were save
   expect report.weigh(game.finished_attempts()).total() == 5
   for position in 1..12 { expect game.answer(:friday, position, :bark) }
   expect report.weigh(game.finished_attempts()).total() == 5 + 12
+}
+
+test "an older save has no lesson scores" {
+  game =
+    json.try_decode<Game>(each(first_release_save, old_mix_save)) else panic("it can't be read")
+  expect game.marks.is_empty()
 }

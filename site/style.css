@@ -78,6 +78,9 @@ p { margin: 0 }
 
 .panel hgroup .eyebrow { color: var(--lamp); font-size: .78rem; letter-spacing: .12em; text-transform: uppercase }
 .large { min-height: 46px; font-size: 1rem; font-weight: 600 }
+.onward { display: flex; flex-wrap: wrap; gap: 10px }
+.onward button { flex: auto }
+.asking { display: flex; flex-wrap: wrap; align-items: center; justify-content: space-between }
 
 /* A large button with a picture in it. */
 .tile {

@@ -11,6 +11,7 @@ import ../words
 import ./findings { Findings }
 import ./logbook { Logbook }
 import ./outcome { Outcome }
+import ./pawprints { Pawprints }
 
 pub view Tonight(evening: Evening) {
   if session.results is some(block) {
@@ -46,7 +47,11 @@ view Vigil(evening: Evening) {
   <section class="panel">
     <Heading evening={evening}/>
     if session.progress.block(evening) is some(block) {
-      <Pawprints block={block}/>
+      <Pawprints
+        label="Tonight's walks"
+        outcomes={block.attempts().map(attempt => attempt.is_right())}
+        total={visit_count}
+      />
       match session.phase {
         :resting => <Introduction evening={evening} answered={block.answers.size}/>
         :listening(position) => <Question
@@ -83,21 +88,6 @@ view Introduction(evening: Evening, answered: Int) {
       </button>
     }
   </div>
-}
-
-// One print for each visit, which is colored in once it's been answered.
-view Pawprints(block: Block) {
-  live attempts = block.attempts()
-
-  <ol class="prints" aria-label="Tonight's walks">
-    for position in 0..visit_count {
-      match @attempts.get(position)?.is_right() {
-        some(true) => <li class="right" aria-label="Right"><Icon name={icons.paw_print}/></li>
-        some(false) => <li class="wrong" aria-label="Wrong"><Icon name={icons.x}/></li>
-        none => <li class.current={session.phase == :listening(position)} aria-label="To come"></li>
-      }
-    }
-  </ol>
 }
 
 view Question(evening: Evening, household: Household, position: Int) {

@@ -80,7 +80,6 @@ p { margin: 0 }
 .large { min-height: 46px; font-size: 1rem; font-weight: 600 }
 .onward { display: flex; flex-wrap: wrap; gap: 10px }
 .onward button { flex: auto }
-.asking { display: flex; flex-wrap: wrap; align-items: center; justify-content: space-between }
 
 /* A large button with a picture in it. */
 .tile {
@@ -100,12 +99,13 @@ p { margin: 0 }
 @media (max-width: 920px) {
   .app { padding: 12px 12px 24px }
   .layout { grid-template-columns: minmax(0, 1fr); gap: 12px }
-  [role="tab"] { min-width: 0; padding-inline: 4px }
+  [role="tab"] { flex: auto; justify-content: center; min-width: 0; padding-inline: 0 }
   .theater { display: contents }
   .panel { padding: 14px; gap: 12px }
   h1, h2 { font-size: 1.35rem }
 }
 
+@media (max-width: 359px) { [role="tab"] { font-size: .82rem } }
 @media (hover: none), (max-width: 480px) { kbd.shortcut { display: none } }
 
 /* A button that takes the focus mustn't end up under the scene, which is pinned on a phone. */

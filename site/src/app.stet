@@ -5,6 +5,7 @@ import widgets/toasts
 import ./evening { Evening }
 import ./game { keeps_results }
 import ./keys
+import ./panels/lessons { Lessons }
 import ./panels/meet { Meet }
 import ./panels/sound_strip { SoundStrip }
 import ./panels/tonight { Tonight }
@@ -48,6 +49,7 @@ view Page() {
           :meet => <Meet household={session.progress.household}/>
           :evening(evening) => <Tonight evening={evening}/>
           :week => <Week game={session.progress}/>
+          :practice => <Lessons/>
         }
       </tabs.Panel>
     </main>
@@ -57,7 +59,8 @@ view Page() {
 }
 
 view ScreenTabs() {
-  live screens = [Screen.meet] + Evening.all.map(evening => Screen.evening(evening)) + [Screen.week]
+  live screens =
+    [Screen.meet] + Evening.all.map(evening => Screen.evening(evening)) + [Screen.week, :practice]
 
   // Every tab but the first is shut until the whole family has been met.
   live shut = List.filled_by(
@@ -77,6 +80,7 @@ view ScreenTabs() {
       match screen {
         :meet => "Family"
         :week => "Week"
+        :practice => "Practice"
         :evening(evening) => "{evening.day.first_bytes(3)}"
       }
     }

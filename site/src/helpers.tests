@@ -6,6 +6,7 @@ import ./gait { Gait, Trait }
 import ./game { Game }
 import ./household { Family, Member }
 import ./lesson { Lesson }
+import ./round { Place }
 import ./sound/speaker { Speaker }
 import ./visit { Answer, Visit }
 
@@ -149,4 +150,39 @@ pub fn expect_even<T: Key + Copy + Owned>(values: [T], kinds: Int) {
 
   share = F64(values.size) / F64(kinds)
   for _, times in times_seen { expect (F64(times) - share).abs() < 4.0 * share.sqrt() }
+}
+
+// Opens a lesson with the sound shown, which is how a test tells its walks apart.
+pub fn begin_lesson(tab: BrowserTab, name: Str) {
+  tab.click("Practice")
+  tab.click("Practice {name}")
+  if not tab.is_checked("Show the sound") { tab.click("Show the sound") }
+}
+
+pub fn member_asked_for(tab: BrowserTab) -> Member {
+  family = saved_game(tab).household.family
+  question = tab.texts(css(".panel h3"))
+  Member.all.first_where(member => question == ["Which was {family.name_of(member)}?"])
+    else panic("nobody is asked for")
+}
+
+// Works out the answer from the drawing of a round's first walk, which has to be playing.
+pub fn members_place(tab: BrowserTab) -> Place {
+  own = saved_game(tab).household.gait_of(member_asked_for(tab))
+  if drawn_gait(tab, ".trace") == own { :first } else { :second }
+}
+
+pub fn answer_round(tab: BrowserTab, is_right: Bool) {
+  place = members_place(tab)
+  wait(500ms)
+  tab.click("The {if is_right { place.name } else { place.other().name }}")
+}
+
+// Answers a lesson's first few rounds, and goes on from each. `wrong` counts from 1.
+pub fn play_rounds(tab: BrowserTab, count: Int, wrong: [Int] = []) {
+  for number in 1..=count {
+    answer_round(tab, not wrong.has(number))
+    wait(500ms)
+    go_on(tab)
+  }
 }

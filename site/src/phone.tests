@@ -1,7 +1,7 @@
 // Every screen on the smallest phone.
-import test_tabs { BrowserTab, css }
+import test_tabs { BrowserTab, css, wait }
 import ./game { Game }
-import ./helpers { FakeSpeaker, game_after, give, open_with }
+import ./helpers { FakeSpeaker, answer_round, begin_lesson, game_after, give, go_on, open_with }
 import ./household { Family }
 import ./sound/speaker { Speaker }
 
@@ -43,6 +43,36 @@ test "an evening, its results and Week all fit" {
   }
 
   give(tab, :bark)
+  expect_fit(tab)
+}
+
+test "all eight tabs fit, with none cut short" {
+  set_time_limit(120s)
+  tab = on_a_phone(game_after(:okafor, 0))
+  expect tab.texts(css("[role=tab]"))
+    == ["Family", "Mon", "Tue", "Wed", "Thu", "Fri", "Week", "Practice"]
+  expect not tab.overflows_horizontally(css("[role=tablist]"))
+  for i in 1..=8 {
+    expect not tab.overflows_horizontally(css("[role=tab]:nth-child({i})"))
+  }
+}
+
+test "Practice fits, and so does each round of a lesson, and its end" {
+  set_time_limit(240s)
+  tab = on_a_phone(game_after(:tanaka, 0))
+  tab.set_frame_rate(1)
+  begin_lesson(tab, "heel to toe")
+  for _ in 0..10 {
+    expect_fit(tab)
+    answer_round(tab, true)
+    wait(500ms)
+    expect_fit(tab)
+    go_on(tab)
+  }
+
+  expect_fit(tab)
+  wait(500ms)
+  tab.click("All lessons")
   expect_fit(tab)
 }
 

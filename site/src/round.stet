@@ -18,7 +18,9 @@ fn Level.gap(self, quality: Trait) -> Int { (@half_notches * quality.notch).ceil
 
 pub type Place = first | second
 
-pub fn Place.other(self) -> Place { if self == :first { :second } else { :first } }
+pub fn Place.other(self) -> Place {
+  if self == :first { :second } else { :first }
+}
 
 // There's one setting for both walks, so their noise can't tell them apart.
 pub data Round { member: Member, level: Level, stranger: Gait, setting: Setting, answer: Place }

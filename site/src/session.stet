@@ -5,13 +5,14 @@ import ./block { Block }
 import ./evening { Evening }
 import ./game { Game }
 import ./household { Member }
+import ./practice
 import ./setting { Setting }
 import ./stage { Show }
 import ./visit { Answer, Visit }
 
-pub type Screen = meet | evening(Evening) | week
+pub type Screen = meet | evening(Evening) | week | practice
 
-// Where an evening has got to. The numbers are positions in its block.
+// Where an evening or a lesson has got to. The numbers are positions among its walks or rounds.
 pub type Phase = resting | listening(Int) | revealed(Int)
 
 pub var screen = Screen.meet
@@ -61,11 +62,12 @@ fn save(next: Game) -> Bool {
   is_saved
 }
 
-fn fresh_seed() -> u64 { Random.bytes(8).load_le64(0) }
+pub fn fresh_seed() -> u64 { Random.bytes(8).load_le64(0) }
 
 pub fn open(next: Screen) {
   @screen = if @progress.has_met_everyone() { next } else { :meet }
   enter(:resting)
+  practice.leave()
   stage.clear()
 }
 
@@ -126,7 +128,7 @@ pub fn go_on(evening: Evening) {
   if @phase is :revealed(_) and not settle.running { listen(evening) }
 }
 
-fn enter(next: Phase) {
+pub fn enter(next: Phase) {
   if next != @phase { settle() }
   @phase = next
 }
@@ -138,3 +140,5 @@ action settle() {
 
   await sleep(450ms)
 }
+
+pub live is_settling = settle.running

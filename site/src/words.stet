@@ -3,6 +3,7 @@ import ./block { Attempt }
 import ./evening { Evening }
 import ./gait { Gait, Trait }
 import ./household { Household, owner_of }
+import ./round { Round }
 import ./stranger
 import ./visit { Answer, Visit }
 
@@ -32,6 +33,15 @@ pub table introduce(evening: Evening) -> Str {
   :friday    => "None of the family are in their own shoes, and each stranger is wrong in only one way, which may be slight."
 }
 
+pub table listen_for(quality: Trait) -> Str {
+  :pace       => "Listen for how quickly one heel follows another. It helps to tap along."
+  :unevenness => "Listen for a late right foot, which makes the gaps go long, short, long, short."
+  :roll       => "Listen for how long the toe takes to come down after its heel."
+  :scuff      => "Listen for how long the sole drags before each heel lands."
+}
+
+pub fn lesson_button(quality: Trait) -> Text { "Practice {quality.label.lower_ascii()}" }
+
 pub fn name_in(answer: Answer, household: Household) -> Str {
   if answer is :name(member) { household.name_of(member) } else { "A stranger" }
 }
@@ -60,6 +70,17 @@ pub fn footwear(visit: Visit, household: Household) -> Text {
 pub fn giveaway(gait: Gait, household: Household) -> Text {
   like = stranger.resemblance(gait, household)
   "They walk most like {household.name_of(like.member)}, but {contrast(like.tell, like.is_more)}."
+}
+
+pub fn which_was_which(round: Round, household: Household) -> Text {
+  name = household.name_of(round.member)
+  "{name} was {round.answer.name}, and the stranger was {round.answer.other().name}."
+}
+
+pub fn difference(round: Round, quality: Trait, household: Household) -> Text {
+  (theirs, own) = (round.stranger.get(quality), household.gait_of(round.member).get(quality))
+  name = household.name_of(round.member)
+  "The stranger walks like {name}, but {contrast(quality, theirs > own)}: {theirs} ms to {name}'s {own}."
 }
 
 table contrast(quality: Trait, is_more: Bool) -> Str {

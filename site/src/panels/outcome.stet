@@ -1,12 +1,15 @@
-// What the light shows once a visit has been answered.
+// What the light shows once a visit or a lesson's round has been answered.
 import icons { Icon }
 import widgets/shortcuts { KeyCaps }
 import ../block { Attempt, Block }
 import ../household { Household, Member }
 import ../keys
+import ../lesson { Lesson }
 import ../picture/person { Portrait }
 import ../picture/trace { Signature }
+import ../practice
 import ../report
+import ../round { Place }
 import ../session
 import ../stranger
 import ../visit { Visit }
@@ -36,17 +39,44 @@ pub view Outcome(block: Block, position: Int) {
       />
     }
   </div>
+  <Onward
+    label={if block.is_finished() { "See what you learned" } else { "Next walk" }}
+    on.go={session.go_on(block.evening)}
+  />
+}
 
-  onward = if block.is_finished() { "See what you learned" } else { "Next walk" }
+pub view RoundOutcome(lesson: Lesson, position: Int) {
+  turn = lesson.turns.get(position) else return
+  (round, home) = (turn.round, lesson.household)
 
+  <div id="outcome" class="outcome" role="status">
+    <h3 class={if turn.is_right() { "right" } else { "wrong" }}>
+      {words.outcome(round.attempt(turn.chosen), home)}
+    </h3>
+    <p class="note">
+      "{words.which_was_which(round, home)} {words.difference(round, lesson.quality, home)}"
+    </p>
+  </div>
+  <div class="walks">
+    for place in Place.all {
+      <Walk visit={round.visit(place)} household={home} note="the {place.name} walk"/>
+    }
+  </div>
+  <Onward
+    label={if lesson.is_finished() { "See your score" } else { "Next round" }}
+    on.go={practice.go_on()}
+  />
+}
+
+view Onward(label: Str, on.go) {
   <button
     class="primary large"
-    aria-label={onward}
+    aria-label={label}
     aria-describedby="outcome"
     autofocus
-    on.click={session.go_on(block.evening)}
+    on.click={on.go()}
   >
-    {onward} <KeyCaps keys={keys.next_key}/>
+    {label} <KeyCaps keys={keys.next_key}/>
   </button>
 }
 

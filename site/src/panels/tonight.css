@@ -1,3 +1,4 @@
+.asking { display: flex; flex-wrap: wrap; align-items: center; justify-content: space-between }
 .answers { display: grid; grid-template-columns: 1fr 1fr; gap: 10px; --portrait-size: 76px }
 
 .answer {

@@ -9,7 +9,8 @@ import ./pose { steps_taken }
 import ./stairs { spot }
 
 pub view Scene() {
-  live is_lit = stage.show?.is_lit else (session.screen is not :evening(_) or session.results is not none)
+  live is_lit =
+    stage.show?.is_lit else (session.screen is not :evening(_) or session.results is not none)
   live is_door_open = stage.reaction is some(:thump | :puzzled | :sheepish)
   live mood = if stage.reaction is some(felt) {
     Mood.reacting(felt)

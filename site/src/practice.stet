@@ -1,0 +1,88 @@
+// The lesson that's under way. Its rounds go through the same phases as an evening's walks.
+import ./gait { Trait }
+import ./lesson { Lesson }
+import ./round { Place, Round }
+import ./session
+import ./setting { Setting }
+import ./sound/footsteps { walk_length }
+import ./stage { Show }
+import ./visit { Visit }
+
+pub var current: Lesson? = none
+
+// Which of the round's two walks is on the stairs, if either is.
+pub live playing: Place? =
+  Place.all.first_where(place => stage.show is some(show) and show == in_the_dark(place))
+
+// Long enough that the second walk isn't taken for more of the first.
+const pause_between_walks = 500ms
+
+pub fn begin(quality: Trait) {
+  session.open(:practice)
+  @current = Lesson(session.progress.household, quality, session.fresh_seed())
+  ask()
+}
+
+pub fn leave() {
+  hear_both.stop()
+  @current = none
+}
+
+// Plays the round that's waiting, or shows the score if there's none left.
+fn ask() {
+  taking = @current else return
+  if taking.is_finished() {
+    session.enter(:resting)
+    stage.clear()
+  } else {
+    session.enter(:listening(taking.turns.size))
+    hear_both()
+  }
+}
+
+fn in_the_dark(place: Place) -> Show? {
+  taking = try @current
+  asked = try taking.waiting
+  Show { visit: asked.visit(place), household: taking.household, is_lit: false }
+}
+
+pub action hear_both() {
+  restart if running
+
+  first = in_the_dark(:first) else return
+  stage.play(first)
+  length = walk_length(first.visit.walker.gait(first.household))
+  await sleep(Duration.from_ms(length) + pause_between_walks)
+  stage.play(in_the_dark(:second) else return)
+}
+
+pub fn hear(place: Place) {
+  hear_both.stop()
+  stage.play(in_the_dark(place) else return)
+}
+
+// Plays the round's member as they usually sound, with the light on.
+pub fn hear_member() {
+  member = @current?.waiting?.member else return
+  hear_both.stop()
+  session.watch(Visit { walker: :member(member), setting: Setting { shoes: member.usual_shoes } })
+}
+
+pub fn answer(chosen: Place) {
+  :listening(position) = session.phase else return
+  if session.is_settling { return }
+  var taking = @current else return
+  attempt = (taking.waiting else return).attempt(chosen)
+  taking.answer(chosen)
+  @current = taking
+
+  // The light comes on over the walker who was chosen, whichever was heard last.
+  hear_both.stop()
+  session.enter(:revealed(position))
+  session.watch(attempt.visit)
+  stage.light_up(attempt.reaction())
+}
+
+pub fn go_on() {
+  if session.phase is :revealed(_) and not session.is_settling { ask() }
+}

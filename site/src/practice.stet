@@ -74,6 +74,7 @@ pub fn answer(chosen: Place) {
   var taking = @current else return
   attempt = (taking.waiting else return).attempt(chosen)
   taking.answer(chosen)
+  if taking.is_finished() and not session.record(taking) { return }
   @current = taking
 
   // The light comes on over the walker who was chosen, whichever was heard last.

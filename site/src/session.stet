@@ -5,6 +5,7 @@ import ./block { Block }
 import ./evening { Evening }
 import ./game { Game }
 import ./household { Member }
+import ./lesson { Lesson }
 import ./practice
 import ./setting { Setting }
 import ./stage { Show }
@@ -21,7 +22,7 @@ pub var phase = Phase.resting
 var first_game = Game(:okafor, fresh_seed())
 
 // Another tab may have answered the visit that's playing here, or drawn new ones.
-live saved = storage.slot("footsteps", @first_game, on.outside_change: open(@screen))
+live saved = storage.slot("footsteps", @first_game, on.outside_change: catch_up())
 
 pub live progress = @saved.value
 
@@ -58,8 +59,28 @@ fn save(next: Game) -> Bool {
     true
   })
 
-  if not is_saved { open(@screen) }
+  if not is_saved { catch_up() }
   is_saved
+}
+
+// A lesson takes nothing from the game but its household, so it goes on for as long as that stays.
+fn catch_up() {
+  if practice.current?.household != @progress.household or not @progress.has_met_everyone() {
+    open(@screen)
+  }
+}
+
+// Saves a finished lesson's score, or returns false. A tab that was stale has caught up by its second
+// try, and so adds the score to the newer game, unless that has ended the lesson.
+pub fn record(lesson: Lesson) -> Bool {
+  for _ in 0..2 {
+    var next = copy @progress
+    next.record(lesson)
+    if save(next) { return true }
+    if practice.current is none { break }
+  }
+
+  false
 }
 
 pub fn fresh_seed() -> u64 { Random.bytes(8).load_le64(0) }

@@ -19,6 +19,9 @@ fn places() -> List<(Game, List<Str>)> {
     (game_after(:okafor, 12), ["Week"]),
     (game_retrying(0), ["Mon"]),
     (game_retrying(11), ["Mon", "Carry on from walk 12"]),
+    (game_after(:okafor, 1), ["Practice"]),
+    (game_after(:okafor, 1), ["Practice", "Practice pace"]),
+    (game_after(:okafor, 1), ["Practice", "Practice pace", "The first"]),
   ]
 }
 
@@ -49,7 +52,7 @@ fn focus_control(tab: BrowserTab, number: Int) -> Bool {
 
 test "no control saves over a game that its tab hasn't shown, even with a yes" {
   set_time_limit(120s)
-  (game, presses) = places()[each(0..9)]
+  (game, presses) = places()[each(0..12)]
   elsewhere = saves_after(game)[each(0..3)]
   tab = open_blank_tab()
   var number = 1

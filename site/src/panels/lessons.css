@@ -3,6 +3,7 @@
 .lesson > :global(svg) { color: var(--lamp) }
 .about { display: grid; flex: 1; gap: 2px; min-width: 0 }
 .about strong { font: 700 1.15rem var(--font-heading) }
+.marks { display: flex; align-items: center; justify-content: space-between; font-size: .9rem }
 small { color: var(--dim); font-size: .85rem }
 
 .heading { position: relative }

@@ -57,6 +57,14 @@ view LessonButton(quality: Trait) {
     <span id="about-{quality.name}" class="about">
       <strong>{quality.label}</strong>
       <small>{words.listen_for(quality)}</small>
+      <span class="marks">
+        if session.progress.marks.get(quality) is some(marks) {
+          "Latest {marks.latest}, best {marks.best}"
+          if is_pass(marks.best) { " " <span class="badge success">"Passed"</span> }
+        } else {
+          "No score yet"
+        }
+      </span>
     </span>
     <Icon name={icons.play}/>
   </button>

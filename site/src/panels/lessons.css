@@ -12,6 +12,7 @@ small { color: var(--dim); font-size: .85rem }
 .pair { display: grid; grid-template-columns: repeat(2, minmax(0, 1fr)); gap: 4px 10px; --portrait-size: 24px }
 .pair .ghost { gap: 6px; padding-inline: 0 }
 .choice { position: relative; min-height: 112px; font: 700 1.3rem var(--font-heading); text-align: center }
+.choice > :global(kbd) { position: absolute; top: 8px; right: 8px }
 .current { border-color: var(--lamp); box-shadow: 0 0 14px #f2b65a66 }
 
 .rounds { display: grid; grid-template-columns: repeat(5, minmax(0, 1fr)); gap: 4px; margin: 0; padding: 0 }

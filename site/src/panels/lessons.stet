@@ -1,7 +1,9 @@
 // Practice: the four lessons, a question and an outcome for each round, and then the score.
 import icons { Icon }
+import widgets/shortcuts { KeyCaps }
 import ../gait { Trait }
 import ../household { Household }
+import ../keys
 import ../lesson { Lesson, is_pass, pass_mark, round_count, top_score }
 import ../picture/person { Portrait }
 import ../practice
@@ -112,7 +114,7 @@ view Question(household: Household, quality: Trait, round: Round) {
         aria-label="The {place.name}"
         on.click={practice.answer(place)}
       >
-        "The {place.name}"
+        "The {place.name}"<KeyCaps keys={keys.key_to_choose(place)}/>
       </button>
     }
     for place in Place.all {
@@ -121,7 +123,7 @@ view Question(household: Household, quality: Trait, round: Round) {
       </button>
     }
     <button class="ghost" aria-label="Replay both" autofocus on.click={practice.hear_both()}>
-      <Icon name={icons.rotate_ccw}/>"Replay both"
+      <Icon name={icons.rotate_ccw}/>"Replay both"<KeyCaps keys={keys.again_key}/>
     </button>
     <button class="ghost" on.click={practice.hear_member()}>
       <Portrait walker={:member(round.member)} family={household.family}/>"Hear {@name}"

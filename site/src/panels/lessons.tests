@@ -60,7 +60,7 @@ test "a round plays two whole walks in the dark, which differ only in the lesson
   (member, setting, first) = (member_asked_for(tab), setting_heard(tab), drawn_gait(tab, ".trace"))
   expect Speaker.heard == footsteps.render(first, setting).samples
   expect status(tab) == "The first walk is playing…"
-  expect tab.texts(css(".choice.current")) == ["The first"]
+  expect tab.name_of(css(".choice.current")) == "The first"
 
   wait(Duration.from_ms(footsteps.walk_length(first)))
   expect Speaker.heard == footsteps.render(first, setting).samples
@@ -68,7 +68,7 @@ test "a round plays two whole walks in the dark, which differ only in the lesson
   second = drawn_gait(tab, ".trace")
   expect Speaker.heard == footsteps.render(second, setting).samples
   expect status(tab) == "The second walk is playing…" and setting_heard(tab) == setting
-  expect tab.texts(css(".choice.current")) == ["The second"]
+  expect tab.name_of(css(".choice.current")) == "The second"
   expect who_shows(tab) == "nobody" and tab.count(css(".scene .lit")) == 0
 
   expect Trait.all.map(quality => (first.get(quality) - second.get(quality)).abs()) == gaps

@@ -1,5 +1,7 @@
 import test_tabs { css, open_tab, role, wait }
-import ./helpers { FakeSpeaker, begin, drawn_gait, give, meet_everyone, mood, who_shows }
+import ./helpers {
+  FakeSpeaker, begin, begin_lesson, drawn_gait, give, meet_everyone, mood, who_shows,
+}
 import ./setting { Setting }
 import ./sound/footsteps
 import ./words
@@ -72,7 +74,7 @@ test "the page fits a phone, with the stairs and all five answers in view" with 
 test "no run of clicks, keys and reloads breaks the page" with test_tabs, Speaker = FakeSpeaker {} {
   set_time_limit(120s)
   tab = meet_everyone()
-  _ = begin(tab, :friday)
+  if each(true, false) { _ = begin(tab, :friday) } else { begin_lesson(tab, "pace") }
   for _ in 0..15 {
     tab.run_random_steps(8)
     wait(500ms)

@@ -36,8 +36,8 @@ test "Family fits, with each family's names, before and after they're met" {
 // The Tanakas have the longest name.
 test "an evening, its results and Week all fit" {
   set_time_limit(120s)
-  tab = on_a_phone(game_after(:tanaka, 12))
-  for name in ["Mon", "Week", "Fri", "Prick up your ears"] {
+  tab = on_a_phone(game_with_friday())
+  for name in ["Fri", "Week", "Thu", "Prick up your ears"] {
     tab.click(name)
     expect_fit(tab)
   }
@@ -74,6 +74,19 @@ test "Practice fits, and so does each round of a lesson, and its end" {
   wait(500ms)
   tab.click("All lessons")
   expect_fit(tab)
+}
+
+test "a lesson that's opened from the results has its question and both answers in view" {
+  set_time_limit(120s)
+  tab = on_a_phone(game_with_friday())
+  tab.click("Fri")
+  tab.click(css(".slips button"))
+  scene = tab.bounding_box(css(".scene"))
+  boxes = tab.bounding_boxes(css(".panel :is(h3, .playing, .choice)"))
+  expect boxes.size == 4
+  for box in boxes {
+    expect box.y >= scene.y + scene.height and box.y + box.height <= 640.0
+  }
 }
 
 // Friday has the longest entries, since its walkers carry bags.

@@ -20,6 +20,18 @@ pub fn times_missed(quality: Trait, attempts: [Attempt], household: Household) -
   attempts.count(attempt => was_missed(quality, attempt, household))
 }
 
+// A tie goes to the first trait.
+pub fn most_missed(attempts: [Attempt], household: Household) -> Trait {
+  spec most = times_missed(result, attempts, household)
+  claim every other in Trait.all {
+    times = times_missed(other, attempts, household)
+    if Int(other) < Int(result) { times < most } else { times <= most }
+  }
+
+  Trait.all.min_by(quality => (-times_missed(quality, attempts, household), Int(quality)))
+    else panic("a walk has traits")
+}
+
 fn was_missed(quality: Trait, attempt: Attempt, household: Household) -> Bool {
   (:stranger(gait), :name(named)) = (attempt.visit.walker, attempt.answer) else return false
   (gait.get(quality) - household.gait_of(named).get(quality)).abs() >= quality.notch

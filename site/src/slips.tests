@@ -12,10 +12,11 @@ import ./visit { Answer }
 with test_tabs, Speaker = FakeSpeaker {}
 
 // The counts are for pace, unevenness, heel to toe and scuff.
-fn expect_slips(tab: BrowserTab, sentence: Str, counts: [Int]) {
+fn expect_slips(tab: BrowserTab, sentence: Str, counts: [Int], lesson: Str = "") {
   expect tab.texts(css(".verdict + .slips > :first-child")) == [sentence]
   labels = ["Pace", "Unevenness", "Heel to toe", "Scuff"]
   expect tab.texts(css(".slips li")) == List.filled_by(counts.size, i => "{labels[i]} {counts[i]}")
+  expect tab.texts(css(".slips button")) == if lesson == "" { [] } else { ["Practice {lesson}"] }
 }
 
 test "a dog who hears only pace has learned the rhythm, and is told what she missed" {
@@ -30,7 +31,7 @@ test "a dog who hears only pace has learned the rhythm, and is told what she mis
   for screen in ["Tue", "Week"] {
     tab.click(screen)
     expect tab.is_visible("You learned the rhythm.")
-    expect_slips(tab, "4 strangers got past you.", [0, 4, 4, 4])
+    expect_slips(tab, "4 strangers got past you.", [0, 4, 4, 4], "unevenness")
   }
 }
 
@@ -71,14 +72,26 @@ fn after_thursday(first: Answer, second: Answer) -> Game {
 }
 
 test "a stranger is compared with the member who was named, and other mistakes count nothing" {
-  (second, sentence, counts) = each(
-    (Answer.name(:mother), "2 strangers got past you.", [0, 1, 1, 2]),
-    (Answer.name(:father), "2 strangers got past you.", [1, 0, 0, 1]),
-    (Answer.bark, "1 stranger got past you.", [0, 0, 0, 1]),
+  (second, sentence, counts, lesson) = each(
+    (Answer.name(:mother), "2 strangers got past you.", [0, 1, 1, 2], "scuff"),
+    (Answer.name(:father), "2 strangers got past you.", [1, 0, 0, 1], "pace"),
+    (Answer.bark, "1 stranger got past you.", [0, 0, 0, 1], "scuff"),
   )
   tab = open_with(after_thursday(:name(:mother), second))
   tab.click(each("Thu", "Week"))
-  expect_slips(tab, sentence, counts)
+  expect_slips(tab, sentence, counts, lesson)
+}
+
+test "the button opens its lesson, though not on the second half of a double click" {
+  game = after_thursday(:name(:mother), :name(:mother))
+  tab = open_with(game)
+  tab.click(each("Thu", "Week"))
+  tab.fire_event("Practice scuff", "click", detail: "2")
+  expect tab.count(css(".verdict")) == 1
+  tab.click("Practice scuff")
+  expect tab.texts(css(".panel hgroup > *")) == ["Scuff lesson", "Round 1 of 10: Easy"]
+  expect tab.texts(css("[role=tab][aria-selected=true]")) == ["Practice"]
+  expect not Speaker.heard.is_empty() and saved_game(tab) == game
 }
 
 test "Week adds up the finished results, and leaves out a new try and an unfinished evening" {
@@ -90,7 +103,7 @@ test "Week adds up the finished results, and leaves out a new try and an unfinis
 
   tab = open_with(game)
   tab.click("Week")
-  expect_slips(tab, "2 strangers got past you.", [0, 1, 1, 2])
+  expect_slips(tab, "2 strangers got past you.", [0, 1, 1, 2], "scuff")
 
   // Each of Monday's strangers has one trait of each member's, and is named for their scuff.
   game.begin(:monday, 1)
@@ -101,7 +114,7 @@ test "Week adds up the finished results, and leaves out a new try and an unfinis
   }
 
   tab.store(:local, "footsteps", json.encode(game))
-  expect_slips(tab, "6 strangers got past you.", [4, 5, 5, 2])
+  expect_slips(tab, "6 strangers got past you.", [4, 5, 5, 2], "unevenness")
 }
 
 const first_release_save: Str = embed "first_release_save.json"

@@ -5,6 +5,7 @@ h3 { color: var(--lamp); font-size: 1.45rem }
 .slips .note { margin-top: -6px; font-size: .875rem }
 .slips ul { display: flex; justify-content: space-between; margin: 0; padding: 0; list-style: none }
 .slips li { display: grid; justify-items: center; margin: 0; font-size: .875rem }
+.slips button { border: 1.5px solid var(--lamp); color: var(--lamp); font-weight: 600 }
 .slips strong { color: var(--lamp); font-size: 1.3rem; line-height: 1.2 }
 
 .slips, .clues { display: grid; gap: 8px; padding: 12px 14px; border-radius: 12px; background: var(--raised) }

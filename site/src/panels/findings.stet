@@ -2,8 +2,10 @@
 import ../block { Attempt }
 import ../gait { Trait }
 import ../household { Household }
+import ../practice
 import ../report { Condition, Evidence, Score, Verdict }
 import ../slips
+import ../words
 
 table headline(verdict: Verdict) -> Str {
   :rhythm => "You learned the rhythm."
@@ -56,6 +58,13 @@ view Slips(attempts: [Attempt], household: Household) {
           </li>
         }
       </ul>
+
+      weakest = slips.most_missed(attempts, household)
+
+      // This can appear under the second half of a double click on the way here.
+      <button on.click={if event.click_count < 2 { practice.begin(weakest) }}>
+        {words.lesson_button(weakest)}
+      </button>
     }
   </div>
 }

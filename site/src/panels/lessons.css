@@ -31,3 +31,4 @@ small { color: var(--dim); font-size: .85rem }
 .wrong { color: var(--wrong) }
 
 @media (max-width: 920px) { .choice { min-height: 60px } }
+@media (max-width: 359px) { .rounds li { font-size: .76rem } }

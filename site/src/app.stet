@@ -3,7 +3,7 @@ import widgets/dialog
 import widgets/tabs
 import widgets/toasts
 import ./evening { Evening }
-import ./game { keeps_results }
+import ./game { has_same_evenings, keeps_bests, keeps_results }
 import ./keys
 import ./panels/lessons { Lessons }
 import ./panels/meet { Meet }
@@ -28,6 +28,17 @@ claim before session.save(next) {
 // Nor does she lose a finished evening, except by finishing it again.
 claim before session.save(next) {
   keeps_results(session.progress, next) or dialog.confirm returned true
+}
+
+// Nor a best score, and no save changes both a lesson's scores and an evening.
+claim before session.save(next) {
+  keeps_bests(session.progress, next) or dialog.confirm returned true
+}
+
+claim before session.save(next) {
+  next.marks == session.progress.marks
+    or has_same_evenings(session.progress, next)
+    or dialog.confirm returned true
 }
 
 // Nothing goes around those, or around the check for a stale tab.

@@ -58,6 +58,25 @@ spec fn finishes(was: Block, now: Block) -> Bool {
     and now.answers[..11] == was.answers
 }
 
+// No trait's best score has gone, or gone down.
+pub spec fn keeps_bests(was: Game, now: Game) -> Bool {
+  every quality: Trait {
+    if was.marks.get(quality) is some(earned) {
+      now.marks.get(quality) is some(kept) and kept.best >= earned.best
+    } else {
+      true
+    }
+  }
+}
+
+// Every evening has the same result, and the same walks and answers in its latest try.
+pub spec fn has_same_evenings(was: Game, now: Game) -> Bool {
+  every evening: Evening {
+    now.block(evening) == was.block(evening)
+      and now.finished_block(evening) == was.finished_block(evening)
+  }
+}
+
 pub fn Game.new(family: Family, seed: u64) -> Game {
   var rng = random.new(seed)
   Game { household: Household(family, edit rng), met: Set(), blocks: Map() }

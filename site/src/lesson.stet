@@ -92,3 +92,8 @@ pub fn Lesson.score(self) -> Mark {
 
   @turns.count(turn => turn.round.level == :hard and turn.is_right())
 }
+
+// It takes four rounds to reach Hard, so no lesson has a score that couldn't be saved.
+pub proof fn six_at_most(lesson: Lesson) {
+  claim lesson.turns.count(turn => turn.round.level == :hard) <= 6
+}

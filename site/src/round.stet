@@ -68,6 +68,17 @@ fn values_apart(value: Int, quality: Trait, level: Level) -> List<Int> {
   [value - gap, value + gap].filter(other => quality.least <= other <= quality.most())
 }
 
+// No member is so near the middle of a range that a gap fits on neither side.
+pub proof fn a_stranger_always_fits(
+  household: Household,
+  member: Member,
+  quality: Trait,
+  level: Level,
+) {
+  spec value = household.gait_of(member).get(quality)
+  claim value - level.gap(quality) >= quality.least or value + level.gap(quality) <= quality.most()
+}
+
 pub fn Round.visit(self, place: Place) -> Visit {
   claim result.setting == @setting
   claim result.walker == if place == @answer { :member(@member) } else { :stranger(@stranger) }

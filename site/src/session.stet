@@ -70,8 +70,8 @@ fn catch_up() {
   }
 }
 
-// Saves a finished lesson's score, or returns false. A tab that was stale has caught up by its second
-// try, and so adds the score to the newer game, unless that has ended the lesson.
+// Saves a finished lesson's score, or returns false. A tab that was stale has caught up by its
+// second try, and so adds the score to the newer game, unless that has ended the lesson.
 pub fn record(lesson: Lesson) -> Bool {
   for _ in 0..2 {
     var next = copy @progress

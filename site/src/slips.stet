@@ -1,5 +1,6 @@
 // The strangers who were taken for family, and the traits that should have given them away.
 import ./block { Attempt }
+import ./evening { is_fair }
 import ./gait { Gait, Trait }
 import ./household { Household }
 
@@ -30,6 +31,21 @@ pub fn most_missed(attempts: [Attempt], household: Household) -> Trait {
 
   Trait.all.min_by(quality => (-times_missed(quality, attempts, household), Int(quality)))
     else panic("a walk has traits")
+}
+
+// Nobody is sent to practice a trait that they never missed.
+pub proof fn the_lesson_is_called_for(attempts: [Attempt], household: Household) {
+  require every attempt in attempts { is_fair(attempt.visit, household) }
+  claim if strangers_let_in(attempts) > 0 {
+    times_missed(most_missed(attempts, household), attempts, household) > 0
+  }
+
+  if attempts.first_where(attempt => attempt.reaction() == :startled) is some(let_in) {
+    prove any quality in Trait.all { was_missed(quality, let_in, household) }
+    prove every quality in Trait.all {
+      if was_missed(quality, let_in, household) { times_missed(quality, attempts, household) > 0 }
+    }
+  }
 }
 
 fn was_missed(quality: Trait, attempt: Attempt, household: Household) -> Bool {

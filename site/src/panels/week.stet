@@ -10,7 +10,7 @@ action ask_to_move() {
   skip if running
 
   next = session.progress.household.family.next()
-  detail = "There will be four new walks to learn, and this week's results will be forgotten."
+  detail = "There will be four new walks to learn, and this week's results and your lesson scores will be forgotten."
   if await dialog.confirm(
     "Go to live with {next.title}?",
     detail: detail,

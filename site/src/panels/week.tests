@@ -34,6 +34,7 @@ test "moving house asks first, and then starts again with people who haven't bee
 
   tab.click("Week")
   tab.click("Meet a new family")
+  expect tab.has_text(css("dialog"), "results and your lesson scores will be forgotten")
   tab.click("Cancel")
   expect saved_game(tab).household == before.household
 

@@ -38,8 +38,9 @@ and none of the new answers, until the twelfth replaces it, for better or worse.
 before then, you come back to the try as to any unfinished evening, and "Give up this try" there drops
 it and shows the old result. Meeting a new family forgets everything, after a yes.
 
-A lesson is saved only by its tenth answer, as that trait's latest score, and its best if it is. Leaving
-or reloading before then drops it. What another tab saves doesn't, unless it's a new family.
+A lesson is saved only by its tenth answer, as that trait's latest score, and as its best if it's
+higher. Leaving or reloading before then drops it. Playing in another tab doesn't, unless that tab
+moves house.
 
 If the saved game can't be read, the page starts a new one and says so, until you dismiss the message
 or the new game is first saved. The old text is then kept under "footsteps.unread". A tab that was
@@ -120,6 +121,14 @@ No other press loses it, in this tab or a stale one.
 - Only tested: what Week and the evenings then show, and when "Give up this try" is offered.
 - A tab that's still running an earlier version of the page isn't held to this.
 
+**What slipped past is counted from finished results.** Each stranger who was taken for family counts
+once for every trait in which they differ by the minimum from the member who was named.
+- Proved, of any list of answers: the number of such strangers and the four counts. The trait that's
+  picked has the highest count, a tie goes to the first in the table, and if anyone got past, that
+  count isn't 0.
+- Only tested: that the page counts just the finished results, shows those figures, and opens that
+  trait's lesson.
+
 **In a lesson, only its trait tells a round's two walks apart.** Until the answer, nothing else that's
 heard or shown gives away which is the member. The stranger is higher or lower by exactly the level's
 gap, and like any stranger differs from every member by the minimum in at least one trait. Both walks
@@ -132,8 +141,26 @@ have the same shoes, floor and bag, and the shoes are never the member's own.
 | Heel to toe | 80 | 60 | 40 |
 | Scuff | 130 | 98 | 65 |
 
+- Proved, of every round of every lesson: the gap, that the other three traits are exactly the
+  member's, the difference from every member, and the shoes, floor and bag. One of the two walks is the
+  member's and the other is the stranger's. A gap always fits on at least one side of a member.
+- Proved: the levels follow the answers as "How to play" says, the score counts the right answers on
+  Hard, at most six rounds are on Hard, and three is a pass. The dog's reaction is a tail thump just
+  when the member's walk was chosen.
+- Only tested: that the member, the order, the setting and the direction are drawn evenly and afresh,
+  that the page plays the round's two walks, and that it reads the same whichever is the member's.
+- Only tested: that with no bag, a change to one trait leaves every heel as loud as it was, within
+  1 dB. A bag's noises keep their own time, so they fall on different steps of the two walks.
+
 **Practice never changes an evening's walks, answers or result, and an evening never changes a lesson's
 scores.**
+- Proved: recording a lesson changes only that trait's scores, and nothing else in a game changes any.
+  A finished lesson about this family sets the latest score, and raises the best if it's higher. Any
+  other lesson changes nothing.
+- Proved: without a yes, no save changes both a score and an evening, or lowers a best score.
+- Only tested: that the tenth answer does the recording, and that a lesson's buttons and keys never
+  answer an evening.
+- A tab that's still running an earlier version of the page drops the scores when it next saves.
 
 These are also proved:
 - An evening can begin just when all four of the family have been met.
@@ -149,15 +176,17 @@ These are also proved:
 
 Checked as the page runs: a saved game is tested against its claims whenever it's read, and a tab
 changes the game only if what's saved is still what that tab has shown. If it isn't, the press does
-nothing, and the tab shows the newer game.
+nothing, and the tab shows the newer game. A lesson's tenth answer then goes on to add its score to
+that newer game, if it has the same family.
 
 The rest is only tested: the other scores, the words, the drawings, that each family is dealt afresh,
 that the page names nobody in the dark and plays the walk that it then reveals, and reloads, older and
-damaged saves, double clicks and two tabs at once. The message about a damaged save is tested to be
-added to a live region, but hasn't been tried with a screen reader.
+damaged saves, double clicks and two tabs at once. So is it that every screen fits a width of 320 px,
+where the logbook is about 1,000 px high. The message about a damaged save is tested to be added to a
+live region, but hasn't been tried with a screen reader.
 
 Nobody has listened to it yet. The sounds were checked by measuring and drawing their samples, and
-the minimum differences are a judgment that hasn't been tried on players.
+the minimum differences and the lessons haven't been tried on players.
 
 ## The code
 
@@ -165,8 +194,8 @@ All of it is in site/src, but for the one script in site/test.
 
 | Where | What |
 |-|-|
-| gait, setting, household, stranger, visit, evening, block, report, game | The rules, with their claims |
-| session, stage, keys | The page's state: the saved game, what's on the stairs, and the keyboard |
+| gait, setting, household, stranger, visit, evening, block, report, slips, round, lesson, game | The rules, with their claims |
+| session, practice, stage, keys | The page's state: the saved game, the lesson, what's on the stairs, and the keyboard |
 | sound/ | The synthesizer, and the one file that uses Web Audio |
 | picture/ | The house, the dog, the walkers and the rhythm drawings, in SVG |
 | app, panels/, words | The screens and what they say |

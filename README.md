@@ -42,12 +42,34 @@ A lesson is saved only by its tenth answer, as that trait's latest score, and as
 higher. Leaving or reloading before then drops it. Playing in another tab doesn't, unless that tab
 moves house.
 
+On a phone, "See what you learned", "See the whole week" and "See your score" each open with the
+heading and the verdict or score in view, below the stairs.
+
 If the saved game can't be read, the page starts a new one and says so, until you dismiss the message
 or the new game is first saved. The old text is then kept under "footsteps.unread". A tab that was
-already open keeps its own game, and so says nothing.
+already open keeps its own game, and so says nothing. A link saves its family at once, so then the
+message stays until it's dismissed.
 
 Games that earlier versions saved still load, and their evenings keep the walks and the mix of shoes
 that they had. A try that has no answers yet is dealt afresh whenever it's begun.
+
+## Sharing a family
+
+"Copy a link to this family", on Family, copies the page's address with the family after a `#`, in at
+most 100 more characters. If the browser won't copy, the link is shown. Open it, or paste it into a tab
+that has the page open, and the part after the `#` leaves the address bar at once.
+
+| If the browser has | The link |
+|-|-|
+| No saved game | starts one with that family, on Family with nobody met, and saves it |
+| A game with another family, or with the same names and other walks | asks first, as "Meet a new family" does. A yes forgets that game and starts the new one, and a no changes nothing |
+| A game with that very family | opens Family and says so. The game is kept, so a class can come back by the same link |
+
+If anything after the `#` is missing or can't be understood, the page says "That link couldn't be
+read.", and is otherwise as it would have been.
+
+Copying saves nothing. So on a first visit, a reload before anyone has been met still deals new walks,
+and opening the link brings back the ones that were sent.
 
 ## The rules
 
@@ -162,6 +184,11 @@ scores.**
   answer an evening.
 - A tab that's still running an earlier version of the page drops the scores when it next saves.
 
+**A link gives exactly the family that it was copied from, in any browser:** the same names, and the
+same four times for each member.
+
+**A link carries the family and nothing else of the sender's game, and copying one changes nothing.**
+
 These are also proved:
 - An evening can begin just when all four of the family have been met.
 - Each walk takes one answer, in its turn, and answering never changes the walks. Starting or
@@ -171,8 +198,8 @@ These are also proved:
 - The shoes mislead just when a member isn't in their own, or a stranger is in a member's. The verdict
   is "rhythm" just when there are such walks and at least two thirds of them were answered rightly,
   and "shoes" just when more than half were answered by the shoes.
-- No save changes the family, or how they walk, without a yes. That the question is withdrawn when
-  another tab changes the game is only tested.
+- No save changes the family, or how they walk, without a yes, unless it's a browser's first save.
+  That the question is withdrawn when another tab changes the game is only tested.
 
 Checked as the page runs: a saved game is tested against its claims whenever it's read, and a tab
 changes the game only if what's saved is still what that tab has shown. If it isn't, the press does

@@ -108,5 +108,7 @@ p { margin: 0 }
 @media (max-width: 359px) { [role="tab"] { font-size: .82rem } }
 @media (hover: none), (max-width: 480px) { kbd.shortcut { display: none } }
 
+#upshot { scroll-margin-bottom: 12px }
+
 /* A button that takes the focus mustn't end up under the scene, which is pinned on a phone. */
 @media (max-width: 520px) and (min-height: 600px) { html { scroll-padding-top: 60vw } }

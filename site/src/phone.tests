@@ -1,7 +1,11 @@
 // Every screen on the smallest phone.
 import test_tabs { BrowserTab, css, wait }
+import ./evening { Evening }
 import ./game { Game }
-import ./helpers { FakeSpeaker, answer_round, begin_lesson, game_after, give, go_on, open_with }
+import ./helpers {
+  FakeSpeaker, answer_round, begin, begin_lesson, game_after, give, go_on, known_game, open_with,
+  play_rounds,
+}
 import ./household { Family }
 import ./sound/speaker { Speaker }
 
@@ -87,6 +91,85 @@ test "a lesson that's opened from the results has its question and both answers 
   for box in boxes {
     expect box.y >= scene.y + scene.height and box.y + box.height <= 640.0
   }
+}
+
+// Each text is whole in the window, and below the stairs.
+fn expect_in_view(tab: BrowserTab, height: Int, texts: [Str]) {
+  wait(1s)
+  scene = tab.bounding_box(css(".scene"))
+  for text in texts {
+    box = tab.bounding_box(css(".panel :is(h2, h3, p)", text: text))
+    expect box.y >= max(0.0, scene.y + scene.height) and box.y + box.height <= F64(height)
+  }
+}
+
+// It presses from the foot of the page, which is the furthest that a player can be from the top.
+fn go_on_from_below(tab: BrowserTab, by_key: Bool) {
+  tab.scroll_by(css(".panel .primary"), 0.0, 2000.0)
+  if by_key { tab.press("n") } else { go_on(tab) }
+}
+
+test "an evening's results open with the heading, the verdict and who got past in view" {
+  set_time_limit(120s)
+  (width, height) = each((390, 664), (320, 640))
+  by_key = each(true, false)
+  tab = open_with(known_game())
+  tab.resize(width, height)
+  tab.set_frame_rate(1)
+  for position, visit in begin(tab, :tuesday) {
+    give(tab, if visit.is_stranger() { :name(:mother) } else { visit.right_answer() })
+    if position < 11 { go_on(tab) } else { go_on_from_below(tab, by_key) }
+  }
+
+  expect_in_view(tab, height, [
+    "The great shoe muddle",
+    "You learned the rhythm.",
+    "4 strangers got past you.",
+  ])
+}
+
+// Every evening has been played without a mistake.
+fn whole_week() -> Game {
+  var game = known_game()
+  for evening in Evening.all {
+    game.begin(evening, 1)
+    for position, visit in copy game.block(evening)?.visits else [] {
+      expect game.answer(evening, position, visit.right_answer())
+    }
+  }
+
+  game
+}
+
+// Showing the sound puts a strip between the stairs and the results. On its side, a phone doesn't
+// pin the stairs.
+test "the whole week opens with its heading and verdict in view, from Friday or from Family" {
+  set_time_limit(120s)
+  (width, height) = each((390, 664), (320, 640), (664, 390))
+  tab = open_with(whole_week())
+  tab.resize(width, height)
+  tab.store(:local, "shows-sound", each("false", "true"))
+  for start in ["Fri", "Family"] {
+    tab.click(start)
+    tab.click("See the whole week")
+    expect_in_view(tab, height, ["Your week with the Okafors", "You learned the rhythm."])
+  }
+}
+
+test "a lesson's end opens with the score, and whether it passed, in view" {
+  set_time_limit(120s)
+  (width, height) = each((390, 664), (320, 640))
+  by_key = each(true, false)
+  tab = open_with(known_game())
+  tab.resize(width, height)
+  tab.set_frame_rate(1)
+  begin_lesson(tab, "pace")
+  play_rounds(tab, 9)
+  answer_round(tab, true)
+  wait(500ms)
+  if by_key { tab.store(:local, "shows-sound", "false") }
+  go_on_from_below(tab, by_key)
+  expect_in_view(tab, height, ["You scored 6 of 6.", "You passed. Good dog!"])
 }
 
 // Friday has the longest entries, since its walkers carry bags.

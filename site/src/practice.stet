@@ -34,6 +34,7 @@ fn ask() {
   if taking.is_finished() {
     session.enter(:resting)
     stage.clear()
+    session.scroll_to_results()
   } else {
     session.enter(:listening(taking.turns.size))
     hear_both()

@@ -92,6 +92,18 @@ pub fn open(next: Screen) {
   stage.clear()
 }
 
+pub fn open_results(next: Screen) {
+  open(next)
+  scroll_to_results()
+}
+
+// The button that leads to results can be far down a phone's page. This shows the top of the page,
+// unless the window is then too short for the last line that has to be seen, whose id is "upshot".
+pub fn scroll_to_results() {
+  Window.scroll("html", 0, 0)
+  Window.scroll_into_view("upshot")
+}
+
 // Forgets everything, and starts again with the next family.
 pub fn move_house() {
   if save(Game(@progress.household.family.next(), fresh_seed())) { open(:meet) }
@@ -128,7 +140,7 @@ pub fn give_up(evening: Evening) {
 // Plays the visit that's waiting in the dark, or shows the results if there's none left.
 pub fn listen(evening: Evening) {
   block = @progress.block(evening) else return
-  visit = block.visits.get(block.answers.size) else return open(:evening(evening))
+  visit = block.visits.get(block.answers.size) else return open_results(:evening(evening))
   enter(:listening(block.answers.size))
   stage.play(Show { visit, household: block.household, is_lit: false })
 }

@@ -47,9 +47,9 @@ view Slips(attempts: [Attempt], household: Household) {
 
   <div class="slips">
     if @let_in == 0 {
-      <p>"No stranger got past you."</p>
+      <p id="upshot">"No stranger got past you."</p>
     } else {
-      <p>"{@let_in.with_noun("stranger", "strangers")} got past you."</p>
+      <p id="upshot">"{@let_in.with_noun("stranger", "strangers")} got past you."</p>
       <p class="note">"How they differed from the one you named:"</p>
       <ul>
         for quality in Trait.all {

@@ -137,7 +137,7 @@ view Ending(lesson: Lesson) {
     <p class="eyebrow">"{lesson.quality.label} lesson"</p>
     <h2>"You scored {lesson.score()} of {top_score}."</h2>
   </hgroup>
-  <h3 class={if is_pass(lesson.score()) { "right" } else { "wrong" }}>
+  <h3 id="upshot" class={if is_pass(lesson.score()) { "right" } else { "wrong" }}>
     if is_pass(lesson.score()) { "You passed. Good dog!" } else { "You didn't pass this time." }
   </h3>
   <p class="note">"Only right answers on Hard count, and it takes {pass_mark} to pass."</p>

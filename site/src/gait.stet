@@ -11,6 +11,8 @@ pub table Trait | label: Str    | least: Int | notch: Int {
 
 pub fn Trait.most(self) -> Int { @least + 3 * @notch }
 
+fn Trait.allows(self, time: Int) -> Bool { @least <= time <= @most() }
+
 pub data Gait {
   // The average time from one heel to the next.
   pace: Int where 500 <= it <= 830,
@@ -20,6 +22,18 @@ pub data Gait {
   roll: Int where 45 <= it <= 165,
   // How long the sole drags before the heel lands.
   scuff: Int where 0 <= it <= 195,
+}
+
+// This is none if any of the times is outside its trait's range.
+pub fn Gait.of_times(pace: Int, unevenness: Int, roll: Int, scuff: Int) -> Gait? {
+  if Trait.pace.allows(pace)
+      and Trait.unevenness.allows(unevenness)
+      and Trait.roll.allows(roll)
+      and Trait.scuff.allows(scuff) {
+    Gait { pace, unevenness, roll, scuff }
+  } else {
+    none
+  }
 }
 
 pub fn Gait.get(self, quality: Trait) -> Int {

@@ -48,6 +48,17 @@ fn differ_throughout(a: Gait, b: Gait) -> Bool {
   Trait.all.all(quality => (a.get(quality) - b.get(quality)).abs() >= quality.notch)
 }
 
+// This is none if any two of them walk too much alike.
+pub fn Household.of_gaits(family: Family, gaits: [Gait; 4]) -> Household? {
+  for later in 0..4 {
+    for earlier in 0..later {
+      if not differ_throughout(gaits[earlier], gaits[later]) { return none }
+    }
+  }
+
+  Household { family, gaits }
+}
+
 // Deals out the four notches of each trait, one to each member.
 pub fn Household.new(family: Family, edit rng: Rng) -> Household {
   claim result.family == family

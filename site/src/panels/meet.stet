@@ -47,7 +47,9 @@ view WayOn() {
       "On to {evening.day} evening"
     </button>
   } else {
-    <button class="primary large" on.click={session.open_results(:week)}>"See the whole week"</button>
+    <button class="primary large" on.click={session.open_results(:week)}>
+      "See the whole week"
+    </button>
   }
 }
 

@@ -37,7 +37,9 @@ view Results(block: Block) {
           "On to {next.day}"
         </button>
       } else {
-        <button class="primary large" on.click={session.open_results(:week)}>"See the whole week"</button>
+        <button class="primary large" on.click={session.open_results(:week)}>
+          "See the whole week"
+        </button>
       }
     </div>
   </section>

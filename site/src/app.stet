@@ -12,11 +12,12 @@ import ./panels/tonight { Tonight }
 import ./panels/week { Week }
 import ./picture/scene { Scene }
 import ./session { Screen }
+import ./sharing { BrowserCopier, Copier }
 import ./sound/footsteps
 import ./sound/speaker { BrowserSpeaker, Speaker }
 import ./stage
 
-with Speaker = BrowserSpeaker {}
+with Speaker = BrowserSpeaker {}, Copier = BrowserCopier {}
 
 // The dog never leaves a family, and her week with them, without being asked.
 claim before session.move_house() { dialog.confirm returned true }

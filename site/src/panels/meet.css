@@ -9,4 +9,11 @@
 .about :global(.shoe-icon) { margin: -10px 0 -2px }
 .about small { color: var(--dim); font-size: .8rem }
 
+.sharing { display: grid }
+.sharing p { margin-top: 8px }
+#by-hand { scroll-margin-bottom: 12px }
+
+/* One click or tap selects all of it. */
+.address { padding: 8px 10px; border-radius: 10px; background: var(--raised); word-break: break-all; user-select: all }
+
 @media (max-width: 359px) { .member { gap: 8px; padding-inline: 6px; --portrait-size: 44px } }

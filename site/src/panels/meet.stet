@@ -1,8 +1,10 @@
 // Meeting the family: each of them climbs the stairs with the light on.
 import icons { Icon }
+import widgets/toasts
 import ../household { Household, Member }
 import ../picture/person { Portrait, ShoeIcon }
 import ../session
+import ../sharing { Copier }
 import ../stage
 import ../words
 import ./wardrobe { Choice, Wardrobe }
@@ -36,6 +38,7 @@ pub view Meet(household: Household) {
       }
     />
     <WayOn/>
+    <CopyLink key={household} household={household}/>
   </section>
 }
 
@@ -51,6 +54,34 @@ view WayOn() {
       "See the whole week"
     </button>
   }
+}
+
+view CopyLink(household: Household) {
+  // The link, if the browser wouldn't copy it.
+  var refused: Text? = none
+
+  action copy_link() {
+    skip if running
+
+    address = sharing.link_to(household)
+    if await Copier.put(address) is :copied {
+      @refused = none
+      toasts.show("Link copied.", kind: :success)
+    } else {
+      @refused = address
+      Window.scroll_into_view("by-hand")
+    }
+  }
+
+  <div class="sharing">
+    <button on.click={copy_link()}><Icon name={icons.link}/>"Copy a link to this family"</button>
+    <div id="by-hand" role="status">
+      if @refused is some(address) {
+        <p class="note">"This browser won't copy the link, so here it is to copy by hand."</p>
+        <p class="address">{address}</p>
+      }
+    </div>
+  </div>
 }
 
 view MemberButton(household: Household, member: Member, on.call) {

@@ -79,7 +79,15 @@ pub spec fn has_same_evenings(was: Game, now: Game) -> Bool {
 
 pub fn Game.new(family: Family, seed: u64) -> Game {
   var rng = random.new(seed)
-  Game { household: Household(family, edit rng), met: Set(), blocks: Map() }
+  Game.living_with(Household(family, edit rng))
+}
+
+pub fn Game.living_with(household: Household) -> Game {
+  Game { household, met: Set(), blocks: Map() }
+}
+
+pub fn Game.is_untouched(self) -> Bool {
+  @met.is_empty() and @blocks.is_empty() and @marks.is_empty()
 }
 
 pub fn Game.meet(edit self, member: Member) {

@@ -4,7 +4,7 @@ import widgets/toasts
 import ./block { Block }
 import ./evening { Evening }
 import ./game { Game }
-import ./household { Member }
+import ./household { Household, Member }
 import ./lesson { Lesson }
 import ./practice
 import ./setting { Setting }
@@ -26,6 +26,9 @@ live saved = storage.slot("footsteps", @first_game, on.outside_change: catch_up(
 
 pub live progress = @saved.value
 
+// The browser has no game, so the family on the screen is one that a reload would deal again.
+pub live is_first_visit = @saved.found is none and @progress.is_untouched()
+
 // The finished evening whose results are on the screen, if any are.
 pub live results: Block? = if @screen is :evening(evening)
     and @phase == :resting
@@ -36,6 +39,8 @@ pub live results: Block? = if @screen is :evening(evening)
   none
 }
 
+const unreadable_message = "Your saved game couldn't be read, so this is a new one."
+
 // A toast that has a button goes when its task stops, which is once the new game has been saved.
 task tell_of_unreadable_save {
   run while @saved.is_unreadable
@@ -43,9 +48,13 @@ task tell_of_unreadable_save {
   // A tab that's open when the save is damaged keeps the game that it had.
   if @saved.found is not none { return }
 
+  await warn(unreadable_message)
+}
+
+// The warning stays until it's dismissed, or its caller is stopped.
+pub fn warn(message: Str) {
   // A screen reader announces what's added to the list of toasts, and not what it came with.
   await sleep(250ms)
-  message = "Your saved game couldn't be read, so this is a new one."
   _ = await toasts.show_with_button(message, "OK", kind: :warning, duration: 0s)
 }
 
@@ -107,6 +116,23 @@ pub fn scroll_to_results() {
 // Forgets everything, and starts again with the next family.
 pub fn move_house() {
   if save(Game(@progress.household.family.next(), fresh_seed())) { open(:meet) }
+}
+
+// Saves a browser's first game, with this family. It returns false if there's a game already.
+pub fn start_with(household: Household) -> Bool {
+  @saved.read_again()
+  was_unreadable = @saved.is_unreadable
+  if not @is_first_visit or not save(Game.living_with(household)) { return false }
+  if was_unreadable { tell_of_replaced_save() }
+  open(:meet)
+  true
+}
+
+// A link saves its game before the usual message could be read.
+action tell_of_replaced_save() {
+  restart if running
+
+  await warn(unreadable_message)
 }
 
 pub fn meet(member: Member, setting: Setting) {

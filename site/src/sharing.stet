@@ -2,6 +2,7 @@
 import browser
 import ./household { Household }
 import ./link
+import ./session
 
 // The clipboard is behind a port, so that a test can refuse to copy.
 pub port Copier {
@@ -16,9 +17,30 @@ pub BrowserCopier is Copier {
   }
 }
 
-// The path and query, whatever the page is served at.
-fn own_address() -> Text { Window.address().cut('#').0 }
+// Where the page is served, with its path and query.
+fn own_address() -> Text { window.origin + Window.address().cut('#').0 }
 
-pub fn link_to(household: Household) -> Text {
-  "{window.origin}{own_address()}#{link.write(household)}"
+pub fn link_to(household: Household) -> Text { "{own_address()}#{link.write(household)}" }
+
+// The router doesn't see a link that's cut short at its `#`, and refuses some addresses that a page
+// can be served at, such as a path that starts with two slashes.
+task open_links {
+  loop {
+    if window.location.href.cut('#').1 is some(extra) {
+      window.history.replace_state(window.history.state, "", own_address())
+      follow(extra)
+    }
+
+    await Window.wait_for(["hashchange"])
+  }
+}
+
+action follow(extra: Text) {
+  restart if running
+
+  if link.parse(extra) is some(household) {
+    _ = session.start_with(household)
+  } else {
+    await session.warn("That link couldn't be read.")
+  }
 }

@@ -1,10 +1,10 @@
 // Copying a link to a family, and opening one.
 import json
 import test_tabs { BrowserTab, css, open_blank_tab, open_tab, wait }
-import ./game { Game }
+import ./gait { Gait }
 import ./helpers {
-  FakeSpeaker, begin_lesson, game_after, known_game, meet_everyone, open_with, play, play_rounds,
-  saved_game,
+  drawn_gait, FakeSpeaker, begin_lesson, game_after, known_game, meet_everyone, open_with, play,
+  play_rounds, saved_game,
 }
 import ./sound/speaker { Speaker }
 
@@ -12,6 +12,9 @@ with test_tabs, Speaker = FakeSpeaker {}
 
 const copy_button = "Copy a link to this family"
 const okafors = "#okafor-830080165195-610040085065-720000125130-500120045000"
+const tanakas = "#tanaka-500000045195-610040085130-720080125065-830120165000"
+const morenos = "#moreno-720120085000-830000165065-500040125195-610080045130"
+const unreadable = "That link couldn't be read."
 
 data RefusingCopier {}
 
@@ -32,10 +35,13 @@ fn on_this_site(whole: Str) -> Text {
 }
 
 test "the link is the page's address, wherever that is, and then the family" {
-  address = each("/", "/index.html", "/games/dog%20days/?class=4b&term=2")
+  address = each("/", "/index.html", "/games/dog%20days/?class=4b&term=2", `/?folder=a\b`)
   tab = open_with(known_game())
   tab.visit(address)
   expect on_this_site(copy_link(tab)) == "{address}{okafors}" and tab.address() == address
+
+  friend = open_tab("{address}{okafors}", browser: "friend")
+  expect saved_game(friend).household == known_game().household and friend.address() == address
 }
 
 test "the link is the same before and after playing, and copying it changes nothing" {
@@ -79,4 +85,96 @@ test "a link that's shown goes when the family changes" with Copier = RefusingCo
   expect tab.count(css(".address")) == 1
   tab.store(:local, "footsteps", json.encode(game_after(:okafor, 0)))
   expect tab.count(css(".address")) == 0
+}
+
+test "a friend gets the same four walks, and nothing else of the sender's game" {
+  var game = known_game()
+  game.begin(:monday, 1)
+  friend = open_tab(on_this_site(copy_link(open_with(game))), browser: "friend")
+  expect friend.is_visible("Meet the Okafors") and friend.is_disabled("You've met 0 of 4")
+  for name in ["Mon", "Tue", "Wed", "Thu", "Fri", "Week", "Practice"] {
+    expect friend.is_disabled(name)
+  }
+
+  expect saved_game(friend).is_untouched() and friend.count(css("dialog")) == 0
+  for (name, pace, unevenness, roll, scuff) in [
+    ("Nana Bea", 830, 80, 165, 195),
+    ("Ada", 610, 40, 85, 65),
+    ("Otis", 720, 0, 125, 130),
+    ("Pip", 500, 120, 45, 0),
+  ] {
+    friend.click("Listen to {name}")
+    expect drawn_gait(friend, ".trace") == Gait { pace, unevenness, roll, scuff }
+  }
+}
+
+test "a link leaves the address bar, and its game is saved and goes on as usual" {
+  tab = open_tab("/{tanakas}")
+  tab.click("Listen to Emi")
+  expect tab.address() == "/"
+  tab.reload()
+  expect tab.is_visible("Meet the Tanakas") and tab.is_disabled("You've met 1 of 4")
+  expect on_this_site(copy_link(tab)) == "/{tanakas}"
+
+  for name in ["Obaachan", "Ren", "Kiko"] { tab.click("Listen to {name}") }
+  for name in ["Week", "Meet a new family", "Move house"] { tab.click(name) }
+  tab.reload()
+  expect tab.is_visible("Meet the Okafors")
+}
+
+test "a link's family is kept before anyone is met, and gives the same link again" {
+  tab = open_tab("/{morenos}")
+  if each(true, false) { tab.reload() }
+  expect tab.is_visible("Meet the Morenos") and on_this_site(copy_link(tab)) == "/{morenos}"
+}
+
+test "a link can be pasted into an open tab, and Back doesn't open it again" {
+  (tab, other) = (open_tab("/"), open_tab("/"))
+  tab.visit("/{tanakas}")
+  expect tab.is_visible("Meet the Tanakas") and other.is_visible("Meet the Tanakas")
+  tab.click("Listen to Emi")
+  tab.back()
+  tab.forward()
+  wait(1s)
+  expect tab.address() == "/" and tab.is_disabled("You've met 1 of 4")
+  expect tab.count(css("dialog, .toast")) == 0
+}
+
+test "a link that can't be read says so, and leaves a first visit as it is" {
+  extra = each(tanakas[..tanakas.size - 1], "#tanaka", "#", "#%zz", "#smith{tanakas[7..]}"[..])
+  tab = open_tab("/{extra}")
+  wait(1s)
+  expect tab.is_visible(unreadable) and tab.is_visible("Meet the Okafors")
+  expect tab.address() == "/" and tab.stored_keys(:local).is_empty()
+
+  tab.visit("/{tanakas}")
+  expect tab.is_visible("Meet the Tanakas") and not tab.is_visible(unreadable)
+}
+
+test "a link that can't be read leaves a game where it was, each time that it's pasted" {
+  game = game_after(:okafor, 12)
+  tab = open_with(game)
+  tab.click("Mon")
+  for _ in 0..2 {
+    tab.visit("/#tanaka")
+    wait(1s)
+    expect tab.is_visible(unreadable) and tab.is_visible("Monday, walk by walk")
+    expect saved_game(tab) == game and tab.address() == "/"
+    tab.click("OK")
+  }
+}
+
+test "a link doesn't hide that the saved game was damaged" {
+  tab = open_blank_tab()
+  tab.store(:local, "footsteps", `{"household":`)
+  if each(true, false) {
+    tab.visit("/")
+    wait(1s)
+  }
+
+  tab.visit("/{tanakas}")
+  wait(1m)
+  expect tab.is_visible("Meet the Tanakas") and tab.count(css(".toast")) == 1
+  expect tab.is_visible("Your saved game couldn't be read, so this is a new one.")
+  expect tab.stored(:local, "footsteps.unread") == `{"household":`
 }

@@ -20,7 +20,7 @@ import ./stage
 with Speaker = BrowserSpeaker {}, Copier = BrowserCopier {}
 
 // The dog never leaves a family, and her week with them, without being asked.
-claim before session.move_house() { dialog.confirm returned true }
+claim before session.move_house(_) { dialog.confirm returned true }
 
 claim before session.save(next) {
   next.household == session.progress.household or dialog.confirm returned true

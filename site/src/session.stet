@@ -72,6 +72,9 @@ fn save(next: Game) -> Bool {
   is_saved
 }
 
+// Takes in whatever this tab has missed.
+pub fn read_again() { @saved.read_again() }
+
 // A lesson takes nothing from the game but its household, so it goes on for as long as that stays.
 fn catch_up() {
   if practice.current?.household != @progress.household or not @progress.has_met_everyone() {
@@ -113,14 +116,16 @@ pub fn scroll_to_results() {
   Window.scroll_into_view("upshot")
 }
 
-// Forgets everything, and starts again with the next family.
-pub fn move_house() {
-  if save(Game(@progress.household.family.next(), fresh_seed())) { open(:meet) }
+// A new game with the next family in the usual order.
+pub fn next_game() -> Game { Game(@progress.household.family.next(), fresh_seed()) }
+
+// Forgets everything, and starts again.
+pub fn move_house(next: Game) {
+  if save(next) { open(:meet) }
 }
 
 // Saves a browser's first game, with this family. It returns false if there's a game already.
 pub fn start_with(household: Household) -> Bool {
-  @saved.read_again()
   was_unreadable = @saved.is_unreadable
   if not @is_first_visit or not save(Game.living_with(household)) { return false }
   if was_unreadable { tell_of_replaced_save() }

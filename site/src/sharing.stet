@@ -1,7 +1,10 @@
 // Links to a family, as the browser sees them.
 import browser
+import widgets/toasts
+import ./game { Game }
 import ./household { Household }
 import ./link
+import ./moving
 import ./session
 
 // The clipboard is behind a port, so that a test can refuse to copy.
@@ -38,9 +41,19 @@ task open_links {
 action follow(extra: Text) {
   restart if running
 
-  if link.parse(extra) is some(household) {
-    _ = session.start_with(household)
+  household = link.parse(extra) else return await session.warn("That link couldn't be read.")
+  Window.scroll("html", 0, 0)
+
+  // What a link does depends on the game that's saved, which a frozen tab may have missed.
+  session.read_again()
+  if session.start_with(household) { return }
+
+  // A toast has to come after the page is drawn, and a question after the game has last changed.
+  await sleep(250ms)
+  if household == session.progress.household {
+    session.open(:meet)
+    toasts.show("You already live with {household.family.title}.")
   } else {
-    await session.warn("That link couldn't be read.")
+    moving.ask_to_move(Game.living_with(household))
   }
 }

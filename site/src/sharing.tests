@@ -2,9 +2,10 @@
 import json
 import test_tabs { BrowserTab, css, open_blank_tab, open_tab, wait }
 import ./gait { Gait }
+import ./game { Game }
 import ./helpers {
-  drawn_gait, FakeSpeaker, begin_lesson, game_after, known_game, meet_everyone, open_with, play,
-  play_rounds, saved_game,
+  game_retrying, lesson_taken, drawn_gait, FakeSpeaker, begin_lesson, game_after, known_game,
+  meet_everyone, open_with, play, play_rounds, saved_game,
 }
 import ./sound/speaker { Speaker }
 
@@ -177,4 +178,108 @@ test "a link doesn't hide that the saved game was damaged" {
   expect tab.is_visible("Meet the Tanakas") and tab.count(css(".toast")) == 1
   expect tab.is_visible("Your saved game couldn't be read, so this is a new one.")
   expect tab.stored(:local, "footsteps.unread") == `{"household":`
+}
+
+// Opens a link in a new tab, or pastes it into one that's open, in a browser that has this game.
+fn open_over(game: Game, extra: Str, is_pasted: Bool) -> BrowserTab {
+  first = open_with(game)
+  tab = if is_pasted { first } else { open_blank_tab() }
+  tab.visit("/{extra}")
+  wait(1s)
+  tab
+}
+
+// It has a result, a new try and a lesson's score.
+fn played_game() -> Game {
+  var game = game_retrying(3)
+  game.record(lesson_taken(game, :pace, []))
+  game
+}
+
+test "a link asks before it replaces a saved game, and a yes starts afresh with its family" {
+  game = each(played_game(), Game(:lindqvist, 1))
+  tab = open_over(game, tanakas, each(true, false))
+  expect tab.is_visible("Go to live with the Tanakas?") and tab.address() == "/"
+  expect tab.has_text(css("dialog"), "results and your lesson scores will be forgotten")
+  expect saved_game(tab) == game and not tab.has_text(css("dialog"), "the same names")
+
+  tab.click("Move house")
+  expect tab.is_visible("Meet the Tanakas") and tab.is_disabled("You've met 0 of 4")
+  expect saved_game(tab).is_untouched() and on_this_site(copy_link(tab)) == "/{tanakas}"
+}
+
+test "without a yes, a link leaves the game as it was, and isn't asked about again" {
+  tab = open_over(played_game(), tanakas, each(true, false))
+  expect tab.count(css("dialog")) == 1
+  match each("cancel", "escape", "reload") {
+    "cancel" => tab.click("Cancel")
+    "escape" => tab.press("escape")
+    else => tab.reload()
+  }
+
+  wait(1s)
+  expect tab.count(css("dialog")) == 0 and tab.is_visible("Meet the Okafors")
+  expect saved_game(tab) == played_game()
+}
+
+test "a link to other Okafors asks too, and says that they aren't the same" {
+  tab = open_over(played_game(), okafors, each(true, false))
+  expect tab.has_text(css("dialog"), "the same names as your family, but they walk differently")
+  tab.click("Move house")
+  expect saved_game(tab) == Game.living_with(known_game().household)
+}
+
+test "a link to the family that the dog lives with keeps her game" {
+  tab = open_with(played_game())
+  own = on_this_site(copy_link(tab))
+  tab.click("Week")
+  tab.visit(own)
+  wait(1s)
+  expect tab.is_visible("You already live with the Okafors.") and tab.is_visible("Meet the Okafors")
+  expect tab.count(css("dialog")) == 0 and saved_game(tab) == played_game()
+}
+
+test "a stale tab asks about the game that's saved, whatever it was showing" {
+  tab = open_tab(each("/", "/{tanakas}"[..]))
+  tab.store(:local, "footsteps", json.encode(played_game()), is_heard: false)
+  tab.visit("/{tanakas}")
+  wait(1s)
+  expect tab.is_visible("Go to live with the Tanakas?") and saved_game(tab) == played_game()
+  tab.click("Move house")
+  expect saved_game(tab).household.family == :tanaka
+}
+
+test "a yes to a link doesn't cover what another tab has played since it was asked" {
+  tab = open_over(game_after(:okafor, 11), tanakas, true)
+  is_heard = each(true, false)
+  tab.store(:local, "footsteps", json.encode(played_game()), is_heard: is_heard)
+  if not is_heard { tab.click("Move house") }
+  expect tab.count(css("dialog")) == 0 and saved_game(tab) == played_game()
+}
+
+test "a link takes the place of a question that's waiting" {
+  tab = open_with(played_game())
+  if each(true, false) {
+    for name in ["Week", "Meet a new family"] { tab.click(name) }
+  } else {
+    tab.visit("/{morenos}")
+    wait(1s)
+  }
+
+  tab.visit("/{tanakas}")
+  wait(1s)
+  expect tab.texts(css("dialog h2")) == ["Go to live with the Tanakas?"]
+  tab.click("Move house")
+  expect tab.count(css("dialog")) == 0 and saved_game(tab).household.family == :tanaka
+}
+
+test "a link works in a browser that can't save, and still asks before it ends a game there" {
+  tab = open_blank_tab()
+  tab.set_storage_full(true)
+  tab.visit("/{tanakas}")
+  tab.click("Listen to Emi")
+  tab.visit("/{morenos}")
+  wait(1s)
+  tab.click("Cancel")
+  expect tab.is_visible("Meet the Tanakas") and tab.is_disabled("You've met 1 of 4")
 }

@@ -1,33 +1,10 @@
 // The findings of all the finished evenings together, and the way to start again.
-import widgets/dialog
 import ../evening { Evening }
 import ../game { Game }
+import ../moving
 import ../report
 import ../session
 import ./findings { Findings }
-
-action ask_to_move() {
-  skip if running
-
-  next = session.progress.household.family.next()
-  detail = "There will be four new walks to learn, and this week's results and your lesson scores will be forgotten."
-  if await dialog.confirm(
-    "Go to live with {next.title}?",
-    detail: detail,
-    accept: "Move house",
-    is_destructive: true,
-  ) {
-    session.move_house()
-  }
-}
-
-// The question is about the game as it was when it was asked, so it goes if another tab changes
-// that.
-task withdraw_question {
-  restart on session.progress
-
-  ask_to_move.stop()
-}
 
 pub view Week(game: Game) {
   live attempts = game.finished_attempts()
@@ -44,7 +21,7 @@ pub view Week(game: Game) {
     } else {
       <Findings attempts={@attempts} household={game.household}/>
     }
-    <button on.click={ask_to_move()}>"Meet a new family"</button>
+    <button on.click={moving.ask_to_move(session.next_game())}>"Meet a new family"</button>
   </section>
 }
 

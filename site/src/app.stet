@@ -22,8 +22,11 @@ with Speaker = BrowserSpeaker {}, Copier = BrowserCopier {}
 // The dog never leaves a family, and her week with them, without being asked.
 claim before session.move_house(_) { dialog.confirm returned true }
 
+// On a first visit she has none to leave, so a link needn't ask.
 claim before session.save(next) {
-  next.household == session.progress.household or dialog.confirm returned true
+  next.household == session.progress.household
+    or session.is_first_visit
+    or dialog.confirm returned true
 }
 
 // Nor does she lose a finished evening, except by finishing it again.
@@ -40,6 +43,11 @@ claim before session.save(next) {
   next.marks == session.progress.marks
     or has_same_evenings(session.progress, next)
     or dialog.confirm returned true
+}
+
+// Life with another family starts with nobody met, and with no evenings or scores.
+claim before session.save(next) {
+  next.household == session.progress.household or next.is_untouched()
 }
 
 // Nothing goes around those, or around the check for a stale tab.

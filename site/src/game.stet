@@ -83,10 +83,24 @@ pub fn Game.new(family: Family, seed: u64) -> Game {
 }
 
 pub fn Game.living_with(household: Household) -> Game {
+  claim result.household == household and result.is_untouched()
+
   Game { household, met: Set(), blocks: Map() }
 }
 
 pub fn Game.is_untouched(self) -> Bool {
+  claim if result {
+    every member: Member { not @met.has(member) }
+  }
+
+  claim if result {
+    every evening: Evening { @block(evening) is none }
+  }
+
+  claim if result {
+    every quality: Trait { @marks.get(quality) is none }
+  }
+
   @met.is_empty() and @blocks.is_empty() and @marks.is_empty()
 }
 

@@ -50,6 +50,14 @@ fn differ_throughout(a: Gait, b: Gait) -> Bool {
 
 // This is none if any two of them walk too much alike.
 pub fn Household.of_gaits(family: Family, gaits: [Gait; 4]) -> Household? {
+  claim (result is not none) == every later in 0..4 {
+    every earlier in 0..later { differ_throughout(gaits[earlier], gaits[later]) }
+  }
+
+  claim if result is some(found) {
+    found.family == family and every member: Member { found.gait_of(member) == gaits[Int(member)] }
+  }
+
   for later in 0..4 {
     for earlier in 0..later {
       if not differ_throughout(gaits[earlier], gaits[later]) { return none }

@@ -1,13 +1,12 @@
 // The question that comes before leaving a family, whether for the next one or for a link's.
 import widgets/dialog
-import ./game { Game }
+import ./household { Household }
 import ./session
 
-pub action ask_to_move(next: Game) {
+pub action ask_to_move(next: Household) {
   restart if running
 
-  family = next.household.family
-  news = if family == session.progress.household.family {
+  news = if next.family == session.progress.household.family {
     "They have the same names as your family, but they walk differently."
   } else {
     ""
@@ -15,7 +14,7 @@ pub action ask_to_move(next: Game) {
 
   cost = "There will be four new walks to learn, and this week's results and your lesson scores will be forgotten."
   if await dialog.confirm(
-    "Go to live with {family.title}?",
+    "Go to live with {next.family.title}?",
     detail: "{news} {cost}".trim(),
     accept: "Move house",
     is_destructive: true,

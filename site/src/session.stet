@@ -1,4 +1,5 @@
 // The saved game, and where the player is in it.
+import random
 import storage
 import widgets/toasts
 import ./block { Block }
@@ -116,12 +117,15 @@ pub fn scroll_to_results() {
   Window.scroll_into_view("upshot")
 }
 
-// A new game with the next family in the usual order.
-pub fn next_game() -> Game { Game(@progress.household.family.next(), fresh_seed()) }
+// Deals the next family in the usual order.
+pub fn next_household() -> Household {
+  var rng = random.new(fresh_seed())
+  Household(@progress.household.family.next(), edit rng)
+}
 
-// Forgets everything, and starts again.
-pub fn move_house(next: Game) {
-  if save(next) { open(:meet) }
+// Forgets everything, and starts again with this family.
+pub fn move_house(household: Household) {
+  if save(Game.living_with(household)) { open(:meet) }
 }
 
 // Saves a browser's first game, with this family. It returns false if there's a game already.

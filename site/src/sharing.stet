@@ -1,7 +1,6 @@
 // Links to a family, as the browser sees them.
 import browser
 import widgets/toasts
-import ./game { Game }
 import ./household { Household }
 import ./link
 import ./moving
@@ -54,6 +53,6 @@ action follow(extra: Text) {
     session.open(:meet)
     toasts.show("You already live with {household.family.title}.")
   } else {
-    moving.ask_to_move(Game.living_with(household))
+    moving.ask_to_move(household)
   }
 }

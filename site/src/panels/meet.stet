@@ -57,6 +57,8 @@ view WayOn() {
 }
 
 view CopyLink(household: Household) {
+  claim never uses Storage
+
   // The link, if the browser wouldn't copy it.
   var refused: Text? = none
 

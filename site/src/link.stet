@@ -21,6 +21,8 @@ fn write_gait(gait: Gait) -> Text {
   (pace, unevenness) = (write_time(gait.pace), write_time(gait.unevenness))
   (roll, scuff) = (write_time(gait.roll), write_time(gait.scuff))
   digits = "{pace}{unevenness}{roll}{scuff}"
+
+  // Each time is just where parse_gait looks for it.
   prove digits.bytes[..3] == pace.bytes and digits.bytes[3..6] == unevenness.bytes
   prove digits.bytes[6..9] == roll.bytes and digits.bytes[9..] == scuff.bytes
   digits
@@ -30,7 +32,6 @@ fn write_time(time: Int) -> Text {
   require 0 <= time <= 999
   claim result.size == 3 and not result.has('-') and result.parse_digits(10) == time
 
-  proof number_reads_back(time, 3)
   time.zero_pad(3)
 }
 

@@ -65,7 +65,7 @@ that has the page open, and the part after the `#` leaves the address bar at onc
 | A game with another family, or with the same names and other walks | asks first, as "Meet a new family" does. A yes forgets that game and starts the new one, and a no changes nothing |
 | A game with that very family | opens Family and says so. The game is kept, so a class can come back by the same link |
 
-If anything after the `#` is missing or can't be understood, the page says "That link couldn't be
+If the part after the `#` is cut short or can't be understood, the page says "That link couldn't be
 read.", and is otherwise as it would have been.
 
 Copying saves nothing. So on a first visit, a reload before anyone has been met still deals new walks,
@@ -186,8 +186,16 @@ scores.**
 
 **A link gives exactly the family that it was copied from, in any browser:** the same names, and the
 same four times for each member.
+- Proved, of every family: the text after the `#` reads back as those names and times, and is under
+  100 characters. Cut short anywhere, it reads as no family at all.
+- Only tested: that the button copies that text after the page's address, that opening it saves that
+  family, and the rest of "Sharing a family". The page tests use a stand-in for a clipboard that
+  refuses.
 
 **A link carries the family and nothing else of the sender's game, and copying one changes nothing.**
+- Proved: the button never uses the browser's storage, and a save that changes the family has nobody
+  met, no evenings and no scores.
+- Only tested: that the link is the same before and after playing. It's written from the family alone.
 
 These are also proved:
 - An evening can begin just when all four of the family have been met.
@@ -198,8 +206,9 @@ These are also proved:
 - The shoes mislead just when a member isn't in their own, or a stranger is in a member's. The verdict
   is "rhythm" just when there are such walks and at least two thirds of them were answered rightly,
   and "shoes" just when more than half were answered by the shoes.
-- No save changes the family, or how they walk, without a yes, unless it's a browser's first save.
-  That the question is withdrawn when another tab changes the game is only tested.
+- No save changes the family, or how they walk, without a yes, except on a first visit, when
+  nothing has been saved or played. Telling that it's a first visit is only tested, and so is that the
+  question is withdrawn when another tab changes the game.
 
 Checked as the page runs: a saved game is tested against its claims whenever it's read, and a tab
 changes the game only if what's saved is still what that tab has shown. If it isn't, the press does
@@ -209,8 +218,8 @@ that newer game, if it has the same family.
 The rest is only tested: the other scores, the words, the drawings, that each family is dealt afresh,
 that the page names nobody in the dark and plays the walk that it then reveals, and reloads, older and
 damaged saves, double clicks and two tabs at once. So is it that every screen fits a width of 320 px,
-where the logbook is about 1,000 px high. The message about a damaged save is tested to be added to a
-live region, but hasn't been tried with a screen reader.
+where the logbook is about 1,000 px high, and that results open in view. The message about a damaged
+save is tested to be added to a live region, but hasn't been tried with a screen reader.
 
 Nobody has listened to it yet. The sounds were checked by measuring and drawing their samples, and
 the minimum differences and the lessons haven't been tried on players.
@@ -221,8 +230,8 @@ All of it is in site/src, but for the one script in site/test.
 
 | Where | What |
 |-|-|
-| gait, setting, household, stranger, visit, evening, block, report, slips, round, lesson, game | The rules, with their claims |
-| session, practice, stage, keys | The page's state: the saved game, the lesson, what's on the stairs, and the keyboard |
+| gait, setting, household, stranger, visit, evening, block, report, slips, round, lesson, game, link | The rules, with their claims |
+| session, moving, sharing, practice, stage, keys | The page's state: the saved game, the question before a move, links, the lesson, what's on the stairs, and the keyboard |
 | sound/ | The synthesizer, and the one file that uses Web Audio |
 | picture/ | The house, the dog, the walkers and the rhythm drawings, in SVG |
 | app, panels/, words | The screens and what they say |

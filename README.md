@@ -73,7 +73,7 @@ and opening the link brings back the ones that were sent.
 
 ## The rules
 
-A walk's timing signature is four times. The family's are dealt at random.
+A walk's timing signature is four lengths of time, called its traits. The family's are dealt at random.
 
 | Trait | What it is | Range | Minimum difference |
 |-|-|-|-|
@@ -82,44 +82,54 @@ A walk's timing signature is four times. The family's are dealt at random.
 | Heel to toe | the time from a heel to its toe | 45 to 165 ms | 40 ms |
 | Scuff | how long the sole drags before it lands | 0 to 195 ms | 65 ms |
 
-Each proof is about the calls that return, so that nothing panics is only tested.
+Each rule below says how much of it is proved. These limits apply to all of them:
+- The proofs cover how walks are dealt, timed and scored, and what may be saved. It's only tested that
+  a press gives the answer on its button, that the page plays the walk that it then reveals, that it
+  shows the right words and figures, and that nothing crashes.
+- It's only tested that a saved game comes back the same after a reload.
+- The rules about saves compare with the game that the tab has. So every save first checks that no other
+  tab has changed it. If one has, the press does nothing, and the tab shows the newer game. A lesson's
+  tenth answer then adds its score to that game, if it has the same family.
+- A tab that's still running an earlier version of the page isn't held to these rules. It can drop
+  results and lesson scores when it next saves.
 
 **Shoes, floors and bags never change a timing signature.**
-- Proved: the times of the heels, toes and scuffs depend on the signature alone, any three steps
-  carry all of it, and one step's toe is down before the next step's scuff.
-- Proved: in any setting, each of them is played once, which adds a noise to the track at its time,
-  and a scuff's for its whole length. The track that goes to the speaker is of that walker's own
-  signature, and nothing in a game changes a member's.
-- Only tested: that they can be heard there, since the proofs say nothing of a noise's shape or
-  loudness, the echo or the bag. The tests find each heel and toe in the samples within 2 ms, and each
-  scuff within 10 ms. They try every notch of every trait in all 54 settings, and generated walks.
-  A rare generated walk reads 3 ms early, where groceries crackle just before a step that's on time.
+- Proved: the times of the heels, toes and scuffs depend on the signature alone. Any three steps in a
+  row carry all of it, and one step's toe is down before the next step's scuff.
+- Proved: with any shoes, floor and bag, each heel, toe and scuff is added to the sound once, at its
+  time, and a scuff lasts its whole length. The sound that's played is made from that walker's own
+  signature, and a member's signature never changes during a game.
+- Only tested: that they can be heard at those times, since the proofs say nothing of a noise's shape or
+  loudness, the echo or the bag. The tests find each heel and toe in the sound within 2 ms, and each
+  scuff within 10 ms. They try every time that a member can have, with all 54 mixes of shoes, floor and
+  bag, and random walks too. A rare random walk measures 3 ms early, where groceries crackle just before
+  a step that's on time.
 - Only tested: Web Audio. site/test/speaker.mjs records the built page's output in Chromium. It checks
   one walk's timing and loudness, and that a walk stops, gives way to the next, and is heard after the
   browser has suspended the sound.
 
 **Every stranger differs from every family member by the minimum in at least one trait.**
-- Proved, of every evening that can be drawn or loaded. So is it that any two members differ by the
-  minimum in all four traits.
-- Proved, of every evening that's drawn: each stranger differs by the minimum from everyone in at
-  least three traits on Monday and Tuesday, two on Wednesday and one after that, and from somebody in
-  just that many. A saved evening isn't held to this, so that older saves still load.
-- Proved: a stranger who differs from a member in just one trait is put down to that member. The trait
-  that's picked as a stranger's giveaway differs by the minimum, in the direction that's picked.
+- Proved of every evening that's dealt, and checked whenever a saved one is loaded. The same goes for
+  the rule that any two members differ by the minimum in all four traits.
+- Proved, of newly dealt evenings: a stranger differs by the minimum from every member in at least three
+  traits on Monday and Tuesday, two on Wednesday and one after that, and from some member in exactly
+  that many. A saved evening isn't held to this, so that older saves still load.
+- Proved: the trait that's picked to explain a stranger, as in "most like Ada, but quicker", really
+  differs from that member's by the minimum, and in that direction.
 - Only tested: that on Thursday and Friday the other three traits are exactly a member's, and that
   Friday's one difference can be slighter than Thursday's.
 
 **Every try at an evening has twelve walks, and exactly four are strangers, in an unpredictable order.**
-- Proved: the counts, of every evening that can be drawn or loaded, and that a new evening's order
-  comes straight from a shuffle.
-- Only tested: that over 9,900 draws of each evening, all 495 placings come up about equally often,
-  and that starting again gives a new one.
+- Proved: both counts, which are also checked whenever a saved evening is loaded, and that a new
+  evening's order comes straight from a shuffle.
+- Only tested: that the order is unpredictable. In 9,900 deals of each evening, all 495 ways to place
+  the strangers come up about equally often, and starting again gives a new order.
 - Only tested: that each floor, bag and place in the order is as likely for a stranger as for each
   member.
 - Counting can give a stranger away, since you're told that there are four, and the mix of shoes is
   fixed.
 
-**Neither kind of shoes settles whether it's a stranger.** On every newly drawn evening, both family and
+**Neither kind of shoes settles whether it's a stranger.** On every newly dealt evening, both family and
 strangers come in unfamiliar shoes, and both come in shoes like the family's.
 
 | Evening | Family in their own shoes | Family in one another's | Family in unfamiliar shoes | Strangers in shoes like the family's | Strangers in unfamiliar shoes |
@@ -128,26 +138,25 @@ strangers come in unfamiliar shoes, and both come in shoes like the family's.
 | Tuesday to Thursday | 2 | 4 | 2 | 3 | 1 |
 | Friday | 0 | 6 | 2 | 3 | 1 |
 
-- Proved, of every evening that's drawn: that rule, and every count in the table.
+- Proved, of newly dealt evenings: that rule, and every count in the table.
 
 **A stranger never wears the shoes of the member they walk most like,** since naming that member
 wouldn't show which clue was followed.
-- Proved, of every evening that's drawn, for the member that the page says they walk most like.
+- Proved, of newly dealt evenings, for the member that the game picks as most like them.
+- Proved: it picks the right member when the stranger's walk is that member's with one trait changed.
+  For other strangers, as on Monday to Wednesday, the pick is only tested.
 
 **A finished result is lost only by finishing that evening again, or by saying yes to a new family.**
-No other press loses it, in this tab or a stale one.
-- Proved: without a yes, every save keeps each result of the game that its tab has, unless it adds the
-  twelfth answer to a new try at that evening. That answer does make the try the result, and an
-  unfinished try never is one. Giving up drops just that evening's try.
-- Checked on every save: that the tab isn't stale, as below.
+No other press loses it, in any tab. A damaged save or a killed browser still can, as "How to play" says.
+- Proved: unless you've said yes, every save keeps every result, except when the twelfth answer of a new
+  try replaces that evening's. An unfinished try is never a result, and giving up drops only that try.
 - Only tested: what Week and the evenings then show, and when "Give up this try" is offered.
-- A tab that's still running an earlier version of the page isn't held to this.
 
 **What slipped past is counted from finished results.** Each stranger who was taken for family counts
 once for every trait in which they differ by the minimum from the member who was named.
-- Proved, of any list of answers: the number of such strangers and the four counts. The trait that's
-  picked has the highest count, a tie goes to the first in the table, and if anyone got past, that
-  count isn't 0.
+- Proved: the number of such strangers and the four counts. The trait that's picked for practice has
+  the highest count, and a tie goes to the first in the table of traits. If anyone got past, that count
+  isn't 0.
 - Only tested: that the page counts just the finished results, shows those figures, and opens that
   trait's lesson.
 
@@ -165,24 +174,25 @@ have the same shoes, floor and bag, and the shoes are never the member's own.
 
 - Proved, of every round of every lesson: the gap, that the other three traits are exactly the
   member's, the difference from every member, and the shoes, floor and bag. One of the two walks is the
-  member's and the other is the stranger's. A gap always fits on at least one side of a member.
+  member's and the other is the stranger's. Each gap fits the trait's range, above the member or below.
 - Proved: the levels follow the answers as "How to play" says, the score counts the right answers on
   Hard, at most six rounds are on Hard, and three is a pass. The dog's reaction is a tail thump just
   when the member's walk was chosen.
-- Only tested: that the member, the order, the setting and the direction are drawn evenly and afresh,
-  that the page plays the round's two walks, and that it reads the same whichever is the member's.
+- Only tested: that nothing else gives the member away. The member, the order, the shoes, floor and bag,
+  and whether the stranger is higher or lower are dealt evenly and afresh, and the page reads the same
+  whichever walk is the member's.
 - Only tested: that with no bag, a change to one trait leaves every heel as loud as it was, within
   1 dB. A bag's noises keep their own time, so they fall on different steps of the two walks.
 
 **Practice never changes an evening's walks, answers or result, and an evening never changes a lesson's
 scores.**
-- Proved: recording a lesson changes only that trait's scores, and nothing else in a game changes any.
-  A finished lesson about this family sets the latest score, and raises the best if it's higher. Any
-  other lesson changes nothing.
-- Proved: without a yes, no save changes both a score and an evening, or lowers a best score.
+- Proved: recording a finished lesson sets that trait's latest score, raises its best if it's higher, and
+  changes nothing else. An unfinished lesson isn't recorded, and nor is one about a family that you've
+  left. Nothing else in a game changes a score.
+- Proved: unless you've said yes to a new family, no save lowers a best score, or changes both a score
+  and an evening.
 - Only tested: that the tenth answer does the recording, and that a lesson's buttons and keys never
   answer an evening.
-- A tab that's still running an earlier version of the page drops the scores when it next saves.
 
 **A link gives exactly the family that it was copied from, in any browser:** the same names, and the
 same four times for each member.
@@ -193,33 +203,29 @@ same four times for each member.
   refuses.
 
 **A link carries the family and nothing else of the sender's game, and copying one changes nothing.**
-- Proved: the button never uses the browser's storage, and a save that changes the family has nobody
-  met, no evenings and no scores.
+- Proved: the copy button never reads or changes what's saved, and a game with a new family starts with
+  nobody met, no evenings and no scores.
 - Only tested: that the link is the same before and after playing. It's written from the family alone.
 
 These are also proved:
 - An evening can begin just when all four of the family have been met.
 - Each walk takes one answer, in its turn, and answering never changes the walks. Starting or
   answering one evening leaves the others as they were.
-- The dog's reaction is a tail thump exactly when a family member was named correctly. How that
-  sounds and looks is only tested.
-- The shoes mislead just when a member isn't in their own, or a stranger is in a member's. The verdict
-  is "rhythm" just when there are such walks and at least two thirds of them were answered rightly,
-  and "shoes" just when more than half were answered by the shoes.
-- No save changes the family, or how they walk, without a yes, except on a first visit, when
-  nothing has been saved or played. Telling that it's a first visit is only tested, and so is that the
-  question is withdrawn when another tab changes the game.
+- The dog's reaction is a tail thump exactly when a family member was named correctly.
+- The shoes count as misleading exactly when a member isn't in their own, or a stranger is in a
+  member's. The verdict is "You learned the rhythm" exactly when there are such walks and at least two
+  thirds of them were answered rightly. It's "You learned the shoes" exactly when more than half were
+  answered by the shoes. It's only tested that the verdict is given the right evening's answers, or the
+  whole week's.
+- No save changes the family, or how they walk, unless you've said yes or it's a first visit. A browser
+  whose saved game can't be read counts as a first visit too, so a link doesn't ask there. Recognizing a
+  first visit is only tested, and so is withdrawing the question when another tab changes the game.
 
-Checked as the page runs: a saved game is tested against its claims whenever it's read, and a tab
-changes the game only if what's saved is still what that tab has shown. If it isn't, the press does
-nothing, and the tab shows the newer game. A lesson's tenth answer then goes on to add its score to
-that newer game, if it has the same family.
-
-The rest is only tested: the other scores, the words, the drawings, that each family is dealt afresh,
-that the page names nobody in the dark and plays the walk that it then reveals, and reloads, older and
-damaged saves, double clicks and two tabs at once. So is it that every screen fits a width of 320 px,
-where the logbook is about 1,000 px high, and that results open in view. The message about a damaged
-save is tested to be added to a live region, but hasn't been tried with a screen reader.
+The rest is only tested: the other scores, the drawings, the dog's sounds, that each family is dealt
+afresh, that the page names nobody in the dark, older and damaged saves, double clicks and two tabs at
+once. So is it that every screen fits a width of 320 px, where the logbook is about 1,000 px high, and
+that results open in view. The message about a damaged save is marked for screen readers to announce,
+but hasn't been tried with one.
 
 Nobody has listened to it yet. The sounds were checked by measuring and drawing their samples, and
 the minimum differences and the lessons haven't been tried on players.

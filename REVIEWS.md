@@ -56,3 +56,56 @@ README.md names each of these but the last, and each could hurt a player.
   Nothing says so, though the old text is kept under "footsteps.replaced".
 - **The page is blank unless it's served at the top of its site.** From /dog/, its script doesn't load.
   The ticket asks for a link "at whatever address it's served".
+
+## 2027-01-09, a second look, of 2e45e9f
+
+One small new bug, and two more places where the bugs above show. I found no miscounted score or verdict,
+no wrong timing, no panic and no lost game. The code hasn't changed, so the review above still stands.
+
+I tried what that review didn't, on the built page in Chromium:
+- **The sound.** I measured the samples of 1,728 walks, in all 54 mixes of shoes, floor and bag. Every heel
+  and toe was within 1 ms. In pairs that differ as a lesson's do, the heels were within 0.4 dB, or 1.3 dB
+  with a bag. A script that answered from the samples alone got 60 of 60 in a week, and 6 of 6 in each lesson.
+- **The deals and the figures.** All 1,000 evenings of 200 new families had four strangers, as far from the
+  family as promised. With made-up answers, their 1,200 screens of results matched a separate count.
+- **Saves.** Games that I played in builds of b3dc8aa, 82ba7e4, b7abc90 and 78c474a loaded whole, and carried
+  on. I also cleared the storage in the middle of an evening, and put it back.
+- **The rest.** Held keys, Caps Lock, the number pad and keys behind a dialog; double taps on a processor
+  that's up to ten times slower; 600 replays; a sorted logbook; a hidden tab; no Web Audio; high contrast;
+  the accessibility tree; and phones with "Show the sound" on, upright and sideways.
+
+I didn't listen to it, or try another browser or a real screen reader.
+
+### Bugs
+
+Each starts with the link above, and all four met.
+
+**3. Back from another tab, a lesson says that a walk is playing when it isn't.** This one is small.
+- Input: press "Practice" and "Practice pace". Go to another tab during the first walk, and come back after
+  25 seconds. Both walks have been played by then.
+- Right: "That was the second walk.", since the sound is over.
+- Seen: "The second walk is playing…", with its button lit and its footprints climbing the stairs from the
+  bottom, for 7 seconds of silence. It looks as if the sound has failed.
+
+**More of bug 1: on a phone that's held sideways, a lesson's drawing is above the screen.**
+- Input: at 844 by 340, turn on "Show the sound", and go through "Practice pace".
+- Right: the drawing is in view while the walks play.
+- Seen: in each of three rounds it was at y = -168 to -84, so none of it shows. It's the same at 667 by 331.
+
+**More of bug 2: an evening can open with its heading behind the stairs.**
+- Input: at 390 by 664, finish Monday and begin Tuesday. Go to Family, and press "On to Tuesday evening".
+- Right: the day and "The great shoe muddle" are in view, below the stairs.
+- Seen: the title is at y = 195 to 220, and the stairs cover 0 to 214. The tabs are above the screen, so
+  nothing says which evening it is. At 320 by 640, "On to Wednesday" from the results does the same.
+
+### For the owner to decide
+
+- **A near miss on the rhythm can be blamed on the shoes.** README.md says that a stranger never wears the
+  shoes of the member they walk most like, but holds that only for the member that the game picks.
+  - On Monday and Tuesday, 183 of 1,600 strangers wore the shoes of a member who's just as near, by the
+    game's own measure. With the link above, one walked 500, 0, 165, 65 in boots, which is four minimum
+    differences from both Ada and Otis. Naming Otis gave "The shoes fooled you. They walk most like Ada",
+    and such an answer counts toward "You learned the shoes."
+  - On Wednesday, 3 of 800 wore the shoes of the one member with whom they share two traits exactly. One had
+    Nana Bea's pace, scuff and slippers, and was called most like Otis, with whom it shared no time at all.
+  - Should a stranger keep out of those members' shoes too?

@@ -1,5 +1,7 @@
 import random
+import ./gait { Gait }
 import ./helpers { expect_even }
+import ./link
 import ./visit { Answer }
 
 fn visits_on(evening: Evening, seed: Int) -> List<Visit> {
@@ -129,6 +131,46 @@ test "no stranger wears the shoes of the member they walk most like" (evening: E
     :stranger(gait) = visit.walker else continue
     expect owner_of(visit.setting.shoes) != stranger.resemblance(gait, household).member
   }
+}
+
+// All the shoes that a stranger with this walk comes in, over many deals to the link's family.
+fn shoes_worn(gait: Gait, family: Str, evening: Evening, deals: Int) -> List<Shoes> {
+  household = link.parse(family) else panic("the link can't be read")
+  var rng = random.new(1), worn = Set<Shoes>()
+  for _ in 0..deals {
+    strangers = evening.draw_visits(household, edit rng).filter(visit => visit.is_stranger())
+    expect strangers.map(visit => visit.answer_by_shoes() == :bark).sorted()
+      == [false, false, false, true]
+    for visit in strangers {
+      if visit.walker == :stranger(gait) { worn.add(visit.setting.shoes) }
+    }
+  }
+
+  Shoes.all.filter(shoes => worn.has(shoes))
+}
+
+test "a stranger who's as near to Otis as to Ada comes in neither's shoes" {
+  gait = each(
+    Gait { pace: 500, unevenness: 0, roll: 165, scuff: 65 },
+    Gait { pace: 830, unevenness: 40, roll: 125, scuff: 0 },
+  )
+  family = "okafor-830080165195-610040085065-720000125130-500120045000"
+  expect shoes_worn(gait, family, each(Evening.monday, Evening.tuesday), 1000)
+    == [:slippers, :sneakers, :clogs, :wellies]
+}
+
+test "a stranger who's as near to all four comes only in unfamiliar shoes, and the mix holds" {
+  gait = Gait { pace: 830, unevenness: 120, roll: 165, scuff: 0 }
+  family = "okafor-830040045065-500080165130-610120125195-720000085000"
+  expect shoes_worn(gait, family, each(Evening.monday, Evening.tuesday), 1000) == [:clogs, :wellies]
+}
+
+test "a stranger who's nearest to Ada and has two of Nana Bea's times comes in neither's shoes" {
+  set_time_limit(120s)
+  gait = Gait { pace: 500, unevenness: 80, roll: 165, scuff: 187 }
+  family = "okafor-720080165065-610040125195-830000085130-500120045000"
+  worn = shoes_worn(gait, family, :wednesday, 200_000)
+  expect worn.filter(shoes => shoes is not :clogs | :wellies) == [:boots, :sneakers]
 }
 
 // With this seed, a Monday stranger once walked 612, 41, 126, 195 to a member's 610, 40, 125, 130.

@@ -1,6 +1,7 @@
 import ./gait { Gait }
-import ./helpers { game_after, game_retrying, lesson_taken }
+import ./helpers { game_after, game_retrying, known_game, known_household, lesson_taken }
 import ./report { Score }
+import ./setting { Setting }
 import ./visit { Visit }
 
 fn game_under_way() -> Game {
@@ -137,6 +138,21 @@ test "finished and unfinished evenings keep the mix of shoes that they were save
   expect report.weigh(game.finished_attempts()).total() == 5
   for position in 1..12 { expect game.answer(:friday, position, :bark) }
   expect report.weigh(game.finished_attempts()).total() == 5 + 12
+}
+
+// The stranger walks as much like Otis as like Ada, and so is no longer dealt in boots.
+test "a saved stranger keeps the shoes of a member who ties for nearest, and the verdict stays" {
+  setting = `"setting":{"shoes":"boots","floor":"wood","bag":"nothing"}`
+  tied = Gait { pace: 500, unevenness: 0, roll: 165, scuff: 65 }
+  walkers =
+    List.filled(4, "\"stranger\":{as_saved(tied)}") + List.filled(8, Text(`"member":"father"`))
+  visits = walkers.map(walker => "\{\"walker\":\{{walker}},{setting}}").join(",")
+  answers = List.filled(12, `{"name":"father"}`).join(",")
+  block = "\"household\":{known_household},\"evening\":\"monday\",\"visits\":[{visits}]"
+  attempts = known_game("[\"monday\",\{{block},\"answers\":[{answers}]}]").finished_attempts()
+  expect attempts[0].visit == Visit { walker: :stranger(tied), setting: Setting { shoes: :boots } }
+  expect report.score(attempts) == Score { right: 8, total: 12 }
+  expect report.weigh(attempts).verdict() == :shoes
 }
 
 test "an older save has no lesson scores" {

@@ -3,7 +3,7 @@ import random { Rng }
 import ./gait { Trait }
 import ./household { Household, Member, owner_of }
 import ./setting { Bag, Floor, Setting, Shoes }
-import ./stranger { Likeness, is_apart_by, is_strange }
+import ./stranger { Likeness, is_apart_by, is_good_guess, is_strange }
 import ./visit { Visit }
 
 pub const family_count = 8
@@ -83,10 +83,14 @@ proof fn mix_settles_nothing(visits: [Visit], evening: Evening) {
   prove visits.count(visit => not visit.is_stranger()) == 8
 }
 
-// Naming the member that a stranger walks most like is never also naming the shoes' owner.
-spec fn keeps_clues_apart(visit: Visit, household: Household) -> Bool {
+// Naming a member who's a good guess by rhythm, or whom the page says that a stranger walks most
+// like, is never also naming the shoes' owner.
+pub spec fn keeps_clues_apart(visit: Visit, household: Household) -> Bool {
   if visit.walker is :stranger(gait) {
     visit.setting.shoes != stranger.resemblance(gait, household).member.usual_shoes
+      and every member in Member.all {
+        if is_good_guess(member, gait, household) { visit.setting.shoes != member.usual_shoes }
+      }
   } else {
     true
   }

@@ -1,7 +1,7 @@
 // One round of a lesson: a member's walk and a stranger's, which differ in just one trait.
 import random { Rng }
 import ./block { Attempt }
-import ./evening { pick }
+import ./evening { keeps_clues_apart, pick }
 import ./gait { Gait, Trait }
 import ./household { Household, Member }
 import ./setting { Bag, Floor, Setting, Shoes }
@@ -44,6 +44,7 @@ pub spec fn is_fair_round(round: Round, quality: Trait, household: Household) ->
 
 pub fn Round.new(household: Household, quality: Trait, level: Level, edit rng: Rng) -> Round {
   claim result.level == level and is_fair_round(result, quality, household)
+  claim keeps_clues_apart(result.visit(result.answer.other()), household)
 
   member = pick(Member.all, edit rng)
   own = household.gait_of(member)

@@ -115,6 +115,23 @@ spec fn differences(a: Gait, b: Gait) -> Int {
     + (if a.scuff != b.scuff { 1 } else { 0 })
 }
 
+// The four differences added up exactly. A minimum difference in any trait comes to 5,720.
+spec fn distance(a: Gait, b: Gait) -> Int {
+  52 * (a.pace - b.pace).abs()
+    + 143 * (a.unevenness - b.unevenness).abs()
+    + 143 * (a.roll - b.roll).abs()
+    + 88 * (a.scuff - b.scuff).abs()
+}
+
+// The rhythm alone could lead to naming this member: nobody is nearer, or two of the times are
+// exactly theirs.
+pub spec fn is_good_guess(member: Member, gait: Gait, household: Household) -> Bool {
+  own = household.gait_of(member)
+  differences(gait, own) <= 2 or every other in Member.all {
+    distance(gait, own) <= distance(gait, household.gait_of(other))
+  }
+}
+
 // The member that a stranger is most easily taken for, and the trait that best gives them away.
 pub data Resemblance { member: Member, tell: Trait, is_more: Bool }
 

@@ -140,11 +140,16 @@ strangers come in unfamiliar shoes, and both come in shoes like the family's.
 
 - Proved, of newly dealt evenings: that rule, and every count in the table.
 
-**A stranger never wears the shoes of the member they walk most like,** since naming that member
-wouldn't show which clue was followed.
-- Proved, of newly dealt evenings, for the member that the game picks as most like them.
-- Proved: it picks the right member when the stranger's walk is that member's with one trait changed.
-  For other strangers, as on Monday to Wednesday, the pick is only tested.
+**A newly dealt stranger never wears the shoes of any member they walk most like, ties included,** since
+naming that member wouldn't show which clue was followed. Nor do they wear the shoes of a member with
+whom they share two or more times exactly. A walk that's like all four comes only in unfamiliar shoes.
+- Proved, of newly dealt evenings and of lessons: both rules. The nearest members are found by adding up
+  the four differences exactly, each as a share of its minimum. It also holds for the one member that the
+  page names as most like them. A saved evening keeps the shoes that it had.
+- Proved: the page names the right member when the stranger's walk is that member's with one trait
+  changed. For other strangers, as on Monday to Wednesday, its pick is only tested.
+- Only tested: that the deal always ends, since a walk that needs a disguise and can't have one is drawn
+  again. The test tries every way that a family can walk.
 
 **A finished result is lost only by finishing that evening again, or by saying yes to a new family.**
 No other press loses it, in any tab. A damaged save or a killed browser still can, as "How to play" says.

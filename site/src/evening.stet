@@ -1,6 +1,6 @@
 // The five evenings of the week, and who comes up the stairs on each.
 import random { Rng }
-import ./gait { Trait }
+import ./gait { Gait, Trait }
 import ./household { Household, Member, owner_of }
 import ./setting { Bag, Floor, Setting, Shoes }
 import ./stranger { Likeness, is_apart_by, is_good_guess, is_strange }
@@ -168,21 +168,40 @@ fn Evening.stranger_visits(self, household: Household, edit rng: Rng) -> List<Vi
 
   var visits = List<Visit>()
   for turn in 0..stranger_count {
-    model = pick(Member.all, edit rng)
-    gait = stranger.invent(household, model, tells[turn], plan(self).likeness, edit rng)
-
-    // A disguise is never the shoes of the member that the stranger walks most like. If it were, a
-    // near miss on the rhythm would be blamed on the shoes.
-    shoes = if turn < plan(self).disguised {
-      anothers_shoes(stranger.resemblance(gait, household).member, edit rng)
+    (gait, shoes) = if turn < plan(self).disguised {
+      disguised_stranger(household, tells[turn], plan(self).likeness, edit rng)
     } else {
-      new_shoes(edit rng)
+      (any_stranger(household, tells[turn], plan(self).likeness, edit rng), new_shoes(edit rng))
     }
 
     visits.push(Visit { walker: :stranger(gait), setting: @setting_for(shoes, edit rng) })
   }
 
   visits
+}
+
+fn any_stranger(household: Household, tell: Trait, likeness: Likeness, edit rng: Rng) -> Gait {
+  model = pick(Member.all, edit rng)
+  stranger.invent(household, model, tell, likeness, edit rng)
+}
+
+// A disguise is never the shoes of a member that the stranger walks like. If it were, a near miss
+// on the rhythm would be blamed on the shoes. A walk that's like all four is drawn again.
+fn disguised_stranger(
+  household: Household,
+  tell: Trait,
+  likeness: Likeness,
+  edit rng: Rng,
+) -> (Gait, Shoes) {
+  claim is_strange(result.0, household)
+    and is_apart_by(likeness.changed_traits, result.0, household)
+  claim any owner in stranger.unlike_members(result.0, household) { result.1 == owner.usual_shoes }
+
+  loop {
+    gait = any_stranger(household, tell, likeness, edit rng)
+    owners = stranger.unlike_members(gait, household)
+    if not owners.is_empty() { return (gait, pick(owners, edit rng).usual_shoes) }
+  }
 }
 
 // Floors and bags are drawn without knowing the walker, so they give nobody away.

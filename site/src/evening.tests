@@ -1,5 +1,4 @@
 import random
-import ./gait { Gait }
 import ./helpers { expect_even }
 import ./link
 import ./visit { Answer }
@@ -171,6 +170,48 @@ test "a stranger who's nearest to Ada and has two of Nana Bea's times comes in n
   family = "okafor-720080165065-610040125195-830000085130-500120045000"
   worn = shoes_worn(gait, family, :wednesday, 200_000)
   expect worn.filter(shoes => shoes is not :clogs | :wellies) == [:boots, :sneakers]
+}
+
+// The first trait's notches can go in the members' order, since nothing depends on who's who.
+fn every_household() -> List<Household> {
+  orders = List
+    .filled_by(256, n => [n % 4, n / 4 % 4, n / 16 % 4, n / 64])
+    .filter(order => Set.of(order).size == 4)
+  var households = List<Household>()
+  for unevenness in orders {
+    for roll in orders {
+      for scuff in orders {
+        gaits = List.filled_by(4, i => Gait {
+          pace: 500 + 110 * i,
+          unevenness: 40 * unevenness[i],
+          roll: 45 + 40 * roll[i],
+          scuff: 65 * scuff[i],
+        })
+
+        households.push(
+          Household.of_gaits(:okafor, [gaits[0], gaits[1], gaits[2], gaits[3]])
+            else panic("everyone has notches of their own")
+        )
+      }
+    }
+  }
+
+  households
+}
+
+// A walk that can't be disguised is drawn again, which would never end if a family had no others.
+test "every evening can be dealt to every family" {
+  set_time_limit(120s)
+  evening = Evening.all[each(0..5)]
+  households = every_household()
+  expect households.size == 24 * 24 * 24
+  var rng = random.new(1)
+  for household in households {
+    for tell in Trait.all {
+      (_, shoes) = disguised_stranger(household, tell, plan(evening).likeness, edit rng)
+      expect owner_of(shoes) is not none
+    }
+  }
 }
 
 // With this seed, a Monday stranger once walked 612, 41, 126, 195 to a member's 610, 40, 125, 130.

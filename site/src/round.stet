@@ -5,7 +5,7 @@ import ./evening { keeps_clues_apart, pick }
 import ./gait { Gait, Trait }
 import ./household { Household, Member }
 import ./setting { Bag, Floor, Setting, Shoes }
-import ./stranger { is_strange }
+import ./stranger { a_slight_change_leaves_one_good_guess, is_good_guess, is_strange }
 import ./visit { Visit, Walker }
 
 pub table Level | label: Str | half_notches: Int {
@@ -44,7 +44,6 @@ pub spec fn is_fair_round(round: Round, quality: Trait, household: Household) ->
 
 pub fn Round.new(household: Household, quality: Trait, level: Level, edit rng: Rng) -> Round {
   claim result.level == level and is_fair_round(result, quality, household)
-  claim keeps_clues_apart(result.visit(result.answer.other()), household)
 
   member = pick(Member.all, edit rng)
   own = household.gait_of(member)
@@ -78,6 +77,18 @@ pub proof fn a_stranger_always_fits(
 ) {
   spec value = household.gait_of(member).get(quality)
   claim value - level.gap(quality) >= quality.least or value + level.gap(quality) <= quality.most()
+}
+
+// A lesson's strangers keep out of the shoes of whoever they walk like, as an evening's do.
+pub proof fn a_fair_round_keeps_clues_apart(round: Round, quality: Trait, household: Household) {
+  require is_fair_round(round, quality, household)
+  claim keeps_clues_apart(round.visit(round.answer.other()), household)
+
+  prove every other in Member.all {
+    other == round.member or not is_good_guess(other, round.stranger, household)
+  } by {
+    a_slight_change_leaves_one_good_guess(round.stranger, household, round.member, other)
+  }
 }
 
 pub fn Round.visit(self, place: Place) -> Visit {

@@ -163,9 +163,29 @@ pub fn resemblance(gait: Gait, household: Household) -> Resemblance {
   Resemblance { member, tell, is_more: gait.get(tell) > closest.get(tell) }
 }
 
+// The members that nobody would take this stranger for by rhythm. There may be none.
+pub fn unlike_members(gait: Gait, household: Household) -> List<Member> {
+  claim every member in result {
+    not is_good_guess(member, gait, household) and member != resemblance(gait, household).member
+  }
+
+  (least, _, _) = remoteness(gait, household.gait_of(resemblance(gait, household).member))
+  Member.all.filter(member => {
+    (total, changed_traits, _) = remoteness(gait, household.gait_of(member))
+    total > least + rounding_error and changed_traits > 2
+  })
+}
+
+// Each trait's percentage is rounded down, so the totals of two members who tie can be this far
+// apart.
+const rounding_error = 3
+
 // Adds up the differences. A tie goes to the member who differs in fewer traits, and then to the
 // quicker walker. If it went to the first, strangers would shun her shoes.
 fn remoteness(gait: Gait, own: Gait) -> (Int, Int, Int) {
+  claim 5720 * result.0 <= 100 * distance(gait, own) < 5720 * (result.0 + rounding_error + 1)
+  claim result.1 == differences(gait, own)
+
   (
     Trait.all.sum(quality => percent_of_notch(gait, own, quality)),
     Trait.all.count(quality => gait.get(quality) != own.get(quality)),
@@ -177,6 +197,21 @@ proof fn a_near_copy_is_nearest(gait: Gait, household: Household, model: Member,
   spec own = household.gait_of(model)
   claim if model != other and differences(gait, own) == 1 {
     remoteness(gait, own) < remoteness(gait, household.gait_of(other))
+  }
+
+  if model != other { members_differ_in_every_trait(household, model, other) }
+}
+
+// Everyone else is at least three minimum differences away, and has at most one of the times.
+pub proof fn a_slight_change_leaves_one_good_guess(
+  gait: Gait,
+  household: Household,
+  model: Member,
+  other: Member,
+) {
+  spec own = household.gait_of(model)
+  claim if model != other and differences(gait, own) == 1 and distance(gait, own) < 3 * 5720 {
+    not is_good_guess(other, gait, household)
   }
 
   if model != other { members_differ_in_every_trait(household, model, other) }

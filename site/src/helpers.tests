@@ -86,6 +86,19 @@ pub fn known_game(blocks: Str = "") -> Game {
     else panic("the game can't be read")
 }
 
+// Every evening has been played without a mistake.
+pub fn whole_week() -> Game {
+  var game = known_game()
+  for evening in Evening.all {
+    game.begin(evening, 1)
+    for position, visit in copy game.block(evening)?.visits else [] {
+      expect game.answer(evening, position, visit.right_answer())
+    }
+  }
+
+  game
+}
+
 // A whole lesson, in which the rounds with these numbers, counting from 1, were answered wrongly.
 pub fn lesson_taken(game: Game, quality: Trait, wrong: [Int], seed: u64 = 1) -> Lesson {
   var lesson = Lesson(game.household, quality, seed)

@@ -1,10 +1,9 @@
 // Every screen on the smallest phone.
 import test_tabs { BrowserTab, css, wait }
-import ./evening { Evening }
 import ./game { Game }
 import ./helpers {
   FakeSpeaker, answer_round, begin, begin_lesson, game_after, give, go_on, known_game, open_with,
-  play_rounds,
+  play_rounds, whole_week,
 }
 import ./household { Family }
 import ./sound/speaker { Speaker }
@@ -126,19 +125,6 @@ test "an evening's results open with the heading, the verdict and who got past i
     "You learned the rhythm.",
     "4 strangers got past you.",
   ])
-}
-
-// Every evening has been played without a mistake.
-fn whole_week() -> Game {
-  var game = known_game()
-  for evening in Evening.all {
-    game.begin(evening, 1)
-    for position, visit in copy game.block(evening)?.visits else [] {
-      expect game.answer(evening, position, visit.right_answer())
-    }
-  }
-
-  game
 }
 
 // Showing the sound puts a strip between the stairs and the results. On its side, a phone doesn't

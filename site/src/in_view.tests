@@ -1,0 +1,82 @@
+// What's in view on a phone after a press.
+import json
+import test_tabs { BrowserTab, css, wait }
+import ./game { Game }
+import ./helpers { FakeSpeaker, begin, game_after, give, go_on, known_game, open_with, whole_week }
+import ./sound/speaker { Speaker }
+
+with test_tabs, Speaker = FakeSpeaker {}
+
+data Phone { width: Int, height: Int }
+
+const tall = Phone { width: 390, height: 664 }
+const narrow = Phone { width: 320, height: 640 }
+
+fn Phone.open(self, game: Game, shows_sound: Bool) -> BrowserTab {
+  tab = open_with(game)
+  tab.resize(@width, @height)
+  tab.set_frame_rate(1)
+  tab.store(:local, "shows-sound", "{shows_sound}")
+  tab
+}
+
+// Every match is whole in the window, and below the stairs.
+fn Phone.expect_in_view(self, tab: BrowserTab, target: Str) {
+  scene = tab.bounding_box(css(".scene"))
+  for box in tab.bounding_boxes(target) {
+    expect box.y >= max(0.0, scene.y + scene.height) and box.y + box.height <= F64(@height)
+  }
+}
+
+test "after each of an evening's answers, who it was and the explanation are in view" {
+  set_time_limit(120s)
+  phone = each(tall, narrow)
+  tab = phone.open(known_game(), each(false, true))
+  for visit in begin(tab, :tuesday) {
+    give(tab, if visit.is_stranger() { :name(:mother) } else { visit.right_answer() })
+    phone.expect_in_view(tab, css(".outcome :is(h3, p)"))
+    go_on(tab)
+  }
+}
+
+test "so they are after each of a lesson's, right or wrong, by the buttons or the keys" {
+  set_time_limit(120s)
+  phone = each(tall, narrow)
+  tab = phone.open(known_game(), each(false, true))
+  for name in ["Practice", "Practice pace"] { tab.click(name) }
+  var seen = Set<(Bool, Bool)>()
+  for round in 0..10 {
+    by_key = round % 2 == 1
+    wait(500ms)
+    if by_key { tab.press("1") } else { tab.click("The first") }
+    wait(500ms)
+    phone.expect_in_view(tab, css(".outcome :is(h3, p)"))
+    seen.add((by_key, tab.count(css(".outcome .right")) == 1))
+    if by_key { tab.press("n") } else { go_on(tab) }
+  }
+
+  expect seen.size == 4
+}
+
+test "going on to an evening opens it with its day and title in view" {
+  set_time_limit(120s)
+  phone = each(tall, narrow)
+  var game = game_after(:okafor, 12)
+  game.begin(:tuesday, 1)
+  tab = phone.open(game, false)
+  tab.click("On to Tuesday evening")
+  phone.expect_in_view(tab, css("hgroup", showing: "The great shoe muddle"))
+
+  for position in 0..12 { expect game.answer(:tuesday, position, :bark) }
+  tab.store(:local, "footsteps", json.encode(game))
+  tab.click("On to Wednesday")
+  phone.expect_in_view(tab, css("hgroup", showing: "The builders are in"))
+}
+
+test "moving house opens with the new family's name in view" {
+  set_time_limit(120s)
+  phone = each(tall, narrow)
+  tab = phone.open(whole_week(), false)
+  for name in ["Week", "Meet a new family", "Move house"] { tab.click(name) }
+  phone.expect_in_view(tab, css("h2", text: "Meet the Lindqvists"))
+}

@@ -199,3 +199,38 @@ pub fn play_rounds(tab: BrowserTab, count: Int, wrong: [Int] = []) {
     go_on(tab)
   }
 }
+
+// Every panel, with the saved game and the presses that lead to it.
+pub fn places() -> List<(Game, List<Str>)> {
+  [
+    (Game(:okafor, 0), []),
+    (game_after(:okafor, 1), ["Tue"]),
+    (game_after(:okafor, 1), ["Mon"]),
+    (game_after(:okafor, 1), ["Mon", "Carry on from walk 2"]),
+    (game_after(:okafor, 1), ["Mon", "Carry on from walk 2", "Pip"]),
+    (game_after(:okafor, 12), ["Mon"]),
+    (game_after(:okafor, 12), ["Week"]),
+    (game_retrying(0), ["Mon"]),
+    (game_retrying(11), ["Mon", "Carry on from walk 12"]),
+    (game_after(:okafor, 1), ["Practice"]),
+    (game_after(:okafor, 1), ["Practice", "Practice pace"]),
+    (game_after(:okafor, 1), ["Practice", "Practice pace", "The first"]),
+  ]
+}
+
+pub fn go_to(tab: BrowserTab, game: Game, presses: [Str]) {
+  tab.store(:local, "footsteps", json.encode(game))
+  tab.visit("/")
+  tab.set_frame_rate(1)
+  for name in presses {
+    tab.click(name)
+    wait(600ms)
+  }
+}
+
+// Returns false if the screen has fewer controls than that.
+pub fn focus_control(tab: BrowserTab, number: Int) -> Bool {
+  tab.focus(css("[role=tab][aria-selected=true]"))
+  for _ in 0..number { tab.press("tab") }
+  tab.count(css("main :focus")) == 1
+}

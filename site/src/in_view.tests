@@ -2,7 +2,10 @@
 import json
 import test_tabs { BrowserTab, css, wait }
 import ./game { Game }
-import ./helpers { FakeSpeaker, begin, game_after, give, go_on, known_game, open_with, whole_week }
+import ./helpers {
+  FakeSpeaker, begin, focus_control, game_after, give, go_on, go_to, known_game, open_with, places,
+  whole_week,
+}
 import ./sound/speaker { Speaker }
 
 with test_tabs, Speaker = FakeSpeaker {}
@@ -11,6 +14,7 @@ data Phone { width: Int, height: Int }
 
 const tall = Phone { width: 390, height: 664 }
 const narrow = Phone { width: 320, height: 640 }
+const sideways = Phone { width: 844, height: 340 }
 
 fn Phone.open(self, game: Game, shows_sound: Bool) -> BrowserTab {
   tab = open_with(game)
@@ -79,4 +83,36 @@ test "moving house opens with the new family's name in view" {
   tab = phone.open(whole_week(), false)
   for name in ["Week", "Meet a new family", "Move house"] { tab.click(name) }
   phone.expect_in_view(tab, css("h2", text: "Meet the Lindqvists"))
+}
+
+fn headings(tab: BrowserTab) -> List<Text> { tab.texts(css(".panel :is(h2, h3)")) }
+
+// The key is pressed at the foot of the page, where the stairs hide the most.
+test "whichever control is pressed, the first heading that it brings up is in view" {
+  set_time_limit(120s)
+  (game, presses) = places()[each(0..12)]
+  (phone, shows_sound) = each((tall, true), (narrow, false), (sideways, true))
+  tab = phone.open(game, shows_sound)
+  go_to(tab, game, presses)
+  before = headings(tab)
+  var number = 1
+  expect focus_control(tab, number)
+  while tab.count(css("main :focus")) == 1 {
+    tab.scroll_by(css(".scene"), 0.0, 5000.0)
+    tab.press("space")
+    if tab.count(css("dialog")) == 1 { tab.click("Move house") }
+    after = headings(tab)
+    if after.first_where(heading => not before.has(heading)) is some(new) {
+      phone.expect_in_view(tab, css(".panel :is(h2, h3)", text: new))
+    }
+
+    tab.store(:local, "shows-sound", "{shows_sound}")
+    if after != before {
+      go_to(tab, game, presses)
+      _ = focus_control(tab, number)
+    }
+
+    tab.press("tab")
+    number += 1
+  }
 }

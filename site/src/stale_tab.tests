@@ -1,29 +1,11 @@
 // A tab that the browser has frozen misses what other tabs save.
 import json
-import test_tabs { BrowserTab, css, open_blank_tab, wait }
+import test_tabs { css, open_blank_tab, wait }
 import ./game { Game }
-import ./helpers { FakeSpeaker, game_after, game_retrying, saved_game }
+import ./helpers { FakeSpeaker, focus_control, game_after, game_retrying, go_to, places, saved_game }
 import ./sound/speaker { Speaker }
 
 with test_tabs, Speaker = FakeSpeaker {}
-
-// Every panel, with the saved game and the presses that lead to it.
-fn places() -> List<(Game, List<Str>)> {
-  [
-    (Game(:okafor, 0), []),
-    (game_after(:okafor, 1), ["Tue"]),
-    (game_after(:okafor, 1), ["Mon"]),
-    (game_after(:okafor, 1), ["Mon", "Carry on from walk 2"]),
-    (game_after(:okafor, 1), ["Mon", "Carry on from walk 2", "Pip"]),
-    (game_after(:okafor, 12), ["Mon"]),
-    (game_after(:okafor, 12), ["Week"]),
-    (game_retrying(0), ["Mon"]),
-    (game_retrying(11), ["Mon", "Carry on from walk 12"]),
-    (game_after(:okafor, 1), ["Practice"]),
-    (game_after(:okafor, 1), ["Practice", "Practice pace"]),
-    (game_after(:okafor, 1), ["Practice", "Practice pace", "The first"]),
-  ]
-}
 
 // Another tab may have moved house and met the family or not, or have played on in this one.
 fn saves_after(game: Game) -> List<Game> {
@@ -31,23 +13,6 @@ fn saves_after(game: Game) -> List<Game> {
   played_on.meet(:gran)
   played_on.begin(:friday, 2)
   [Game(:lindqvist, 1), game_after(:lindqvist, 12), played_on]
-}
-
-fn go_to(tab: BrowserTab, game: Game, presses: [Str]) {
-  tab.store(:local, "footsteps", json.encode(game))
-  tab.visit("/")
-  tab.set_frame_rate(1)
-  for name in presses {
-    tab.click(name)
-    wait(600ms)
-  }
-}
-
-// Returns false if the screen has fewer controls than that.
-fn focus_control(tab: BrowserTab, number: Int) -> Bool {
-  tab.focus(css("[role=tab][aria-selected=true]"))
-  for _ in 0..number { tab.press("tab") }
-  tab.count(css("main :focus")) == 1
 }
 
 test "no control saves over a game that its tab hasn't shown, even with a yes" {

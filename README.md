@@ -42,8 +42,11 @@ A lesson is saved only by its tenth answer, as that trait's latest score, and as
 higher. Leaving or reloading before then drops it. Playing in another tab doesn't, unless that tab
 moves house.
 
-On a phone, "See what you learned", "See the whole week" and "See your score" each open with the
-heading and the verdict or score in view, below the stairs.
+On a phone, the page scrolls so that what a press brings up is in view, below the stairs:
+- Every screen opens with its heading in view. "See what you learned", "See the whole week" and "See your
+  score" show the verdict or the score too.
+- After an answer, so are the line that says who it was and its explanation. The button that goes on may
+  then need a scroll.
 
 If the saved game can't be read, the page starts a new one and says so, until you dismiss the message
 or the new game is first saved. The old text is then kept under "footsteps.unread". A tab that was

@@ -108,7 +108,10 @@ p { margin: 0 }
 @media (max-width: 359px) { [role="tab"] { font-size: .82rem } }
 @media (hover: none), (max-width: 480px) { kbd.shortcut { display: none } }
 
-#upshot { scroll-margin-bottom: 12px }
+#heading, #upshot, #answers, #outcome { scroll-margin-block: 4px 12px }
 
-/* A button that takes the focus mustn't end up under the scene, which is pinned on a phone. */
-@media (max-width: 520px) and (min-height: 600px) { html { scroll-padding-top: 60vw } }
+/* What's scrolled to mustn't end up under the scene, which is pinned on a phone. This is its height,
+   and the 7 px of its border. */
+@media (max-width: 520px) and (min-height: 600px) {
+  html { scroll-padding-top: calc((100vw - 24px) * 560 / 960 + 7px) }
+}

@@ -94,10 +94,10 @@ test "whichever control is pressed, the first heading that it brings up is in vi
   (phone, shows_sound) = each((tall, true), (narrow, false), (sideways, true))
   tab = phone.open(game, shows_sound)
   go_to(tab, game, presses)
-  before = headings(tab)
   var number = 1
   expect focus_control(tab, number)
   while tab.count(css("main :focus")) == 1 {
+    before = headings(tab)
     tab.scroll_by(css(".scene"), 0.0, 5000.0)
     tab.press("space")
     if tab.count(css("dialog")) == 1 { tab.click("Move house") }

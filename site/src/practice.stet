@@ -2,6 +2,7 @@
 import ./gait { Trait }
 import ./lesson { Lesson }
 import ./round { Place, Round }
+import ./scroll
 import ./session
 import ./setting { Setting }
 import ./sound/footsteps { walk_length }
@@ -34,7 +35,7 @@ fn ask() {
   if taking.is_finished() {
     session.enter(:resting)
     stage.clear()
-    session.scroll_to_results()
+    scroll.to_results()
   } else {
     session.enter(:listening(taking.turns.size))
     hear_both()

@@ -8,6 +8,7 @@ import ./game { Game }
 import ./household { Household, Member }
 import ./lesson { Lesson }
 import ./practice
+import ./scroll
 import ./setting { Setting }
 import ./stage { Show }
 import ./visit { Answer, Visit }
@@ -69,7 +70,11 @@ fn save(next: Game) -> Bool {
     true
   })
 
-  if not is_saved { catch_up() }
+  if not is_saved {
+    catch_up()
+    scroll.to_heading()
+  }
+
   is_saved
 }
 
@@ -79,7 +84,7 @@ pub fn read_again() { @saved.read_again() }
 // A lesson takes nothing from the game but its household, so it goes on for as long as that stays.
 fn catch_up() {
   if practice.current?.household != @progress.household or not @progress.has_met_everyone() {
-    open(@screen)
+    switch_to(@screen)
   }
 }
 
@@ -99,22 +104,21 @@ pub fn record(lesson: Lesson) -> Bool {
 pub fn fresh_seed() -> u64 { Random.bytes(8).load_le64(0) }
 
 pub fn open(next: Screen) {
+  switch_to(next)
+  scroll.to_heading()
+}
+
+pub fn open_results(next: Screen) {
+  switch_to(next)
+  scroll.to_results()
+}
+
+// By itself, this is for a change that no press has asked for, and so it doesn't scroll.
+fn switch_to(next: Screen) {
   @screen = if @progress.has_met_everyone() { next } else { :meet }
   enter(:resting)
   practice.leave()
   stage.clear()
-}
-
-pub fn open_results(next: Screen) {
-  open(next)
-  scroll_to_results()
-}
-
-// The button that leads to results can be far down a phone's page. This shows the top of the page,
-// unless the window is then too short for the last line that has to be seen, whose id is "upshot".
-pub fn scroll_to_results() {
-  Window.scroll("html", 0, 0)
-  Window.scroll_into_view("upshot")
 }
 
 // Deals the next family in the usual order.
@@ -133,7 +137,7 @@ pub fn start_with(household: Household) -> Bool {
   was_unreadable = @saved.is_unreadable
   if not @is_first_visit or not save(Game.living_with(household)) { return false }
   if was_unreadable { tell_of_replaced_save() }
-  open(:meet)
+  switch_to(:meet)
   true
 }
 
@@ -167,9 +171,11 @@ pub fn try_again(evening: Evening) {
 pub fn give_up(evening: Evening) {
   var next = copy @progress
   next.give_up(evening)
+  if not save(next) { return }
 
   // The results take this button's place with no change of phase.
-  if save(next) { settle() }
+  settle()
+  scroll.to_results()
 }
 
 // Plays the visit that's waiting in the dark, or shows the results if there's none left.
@@ -197,8 +203,14 @@ pub fn go_on(evening: Evening) {
 }
 
 pub fn enter(next: Phase) {
-  if next != @phase { settle() }
+  if next == @phase { return }
   @phase = next
+  settle()
+  match next {
+    :listening(_) => scroll.to_question()
+    :revealed(_) => scroll.to_outcome()
+    :resting => {}
+  }
 }
 
 // New buttons appear under the pointer with each phase. While this runs, the second half of a

@@ -37,7 +37,7 @@ pub view Lessons() {
 }
 
 view Menu() {
-  <hgroup>
+  <hgroup id="heading">
     <h2>"Practice one thing"</h2>
     <p>
       "In each of {round_count} rounds, tell one of the family from a stranger who differs in just one way. "
@@ -74,7 +74,7 @@ view LessonButton(quality: Trait) {
 
 view Heading(lesson: Lesson, position: Int, round: Round) {
   <div class="heading">
-    <hgroup>
+    <hgroup id="heading">
       <p class="eyebrow">"{lesson.quality.label} lesson"</p>
       <h2>"Round {position + 1} of {round_count}: {round.level.label}"</h2>
     </hgroup>
@@ -106,7 +106,7 @@ view Question(household: Household, quality: Trait, round: Round) {
       }
     </p>
   </div>
-  <div class="pair">
+  <div id="answers" class="pair">
     for place in Place.all {
       <button
         class="plain tile choice"
@@ -133,7 +133,7 @@ view Question(household: Household, quality: Trait, round: Round) {
 }
 
 view Ending(lesson: Lesson) {
-  <hgroup>
+  <hgroup id="heading">
     <p class="eyebrow">"{lesson.quality.label} lesson"</p>
     <h2>"You scored {lesson.score()} of {top_score}."</h2>
   </hgroup>

@@ -19,7 +19,7 @@ pub view Meet(household: Household) {
   }
 
   <section class="panel">
-    <hgroup>
+    <hgroup id="heading">
       <h2>"Meet {household.family.title}"</h2>
       <p>
         "You're an old dog behind a closed door, and you know people by their feet. Turn your sound on, and listen to each of them climb the stairs."

@@ -23,7 +23,7 @@ pub view Tonight(evening: Evening) {
 }
 
 view Heading(evening: Evening) {
-  <hgroup><p class="eyebrow">"{evening.day} evening"</p><h2>{evening.title}</h2></hgroup>
+  <hgroup id="heading"><p class="eyebrow">"{evening.day} evening"</p><h2>{evening.title}</h2></hgroup>
 }
 
 view Results(block: Block) {
@@ -99,7 +99,7 @@ view Question(evening: Evening, household: Household, position: Int) {
       <Icon name={icons.rotate_ccw}/>"Hear it again"<KeyCaps keys={keys.again_key}/>
     </button>
   </div>
-  <div class="answers">
+  <div id="answers" class="answers">
     for member in Member.all {
       <button
         class="plain tile answer"

@@ -10,7 +10,7 @@ pub view Week(game: Game) {
   live attempts = game.finished_attempts()
 
   <section class="panel">
-    <h2>"Your week with {game.household.family.title}"</h2>
+    <h2 id="heading">"Your week with {game.household.family.title}"</h2>
     <div class="evenings">
       for evening in Evening.all { <EveningButton game={game} evening={evening}/> }
     </div>

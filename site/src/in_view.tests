@@ -4,7 +4,7 @@ import test_tabs { BrowserTab, css, wait }
 import ./game { Game }
 import ./helpers {
   FakeSpeaker, begin, focus_control, game_after, give, go_on, go_to, known_game, open_with, places,
-  whole_week,
+  play_rounds, whole_week,
 }
 import ./sound/speaker { Speaker }
 
@@ -60,6 +60,34 @@ test "so they are after each of a lesson's, right or wrong, by the buttons or th
   }
 
   expect seen.size == 4
+}
+
+// On its side, a phone has room only for the drawing.
+fn Phone.expect_playable_by_eye(self, tab: BrowserTab) {
+  @expect_in_view(tab, css(".trace"))
+  if self != sideways { @expect_in_view(tab, css(".answer, .choice")) }
+}
+
+test "each of an evening's walks begins with its drawing and the answers in view" {
+  set_time_limit(120s)
+  phone = each(tall, narrow, sideways)
+  tab = phone.open(known_game(), true)
+  for visit in begin(tab, :tuesday) {
+    phone.expect_playable_by_eye(tab)
+    give(tab, if visit.is_stranger() { :name(:mother) } else { visit.right_answer() })
+    go_on(tab)
+  }
+}
+
+test "so does each round of a lesson" {
+  set_time_limit(120s)
+  phone = each(tall, narrow, sideways)
+  tab = phone.open(known_game(), true)
+  for name in ["Practice", "Practice pace"] { tab.click(name) }
+  for _ in 0..10 {
+    phone.expect_playable_by_eye(tab)
+    play_rounds(tab, 1)
+  }
 }
 
 test "going on to an evening opens it with its day and title in view" {

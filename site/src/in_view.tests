@@ -1,11 +1,13 @@
 // What's in view on a phone after a press.
 import json
-import test_tabs { BrowserTab, css, wait }
+import test_tabs { BrowserTab, becomes_true, css, wait }
+import ./evening { Evening }
 import ./game { Game }
 import ./helpers {
   FakeSpeaker, begin, focus_control, game_after, give, go_on, go_to, known_game, open_with, places,
   play_rounds, whole_week,
 }
+import ./household { Family }
 import ./sound/speaker { Speaker }
 
 with test_tabs, Speaker = FakeSpeaker {}
@@ -90,6 +92,42 @@ test "so does each round of a lesson" {
   }
 }
 
+// Nothing is pressed here. With the sound hidden, the player may be on her way down to the switch.
+test "a round's second walk brings its drawing back, and otherwise leaves the page still" {
+  set_time_limit(120s)
+  phone = each(narrow, sideways)
+  shows_sound = each(true, false)
+  tab = phone.open(known_game(), shows_sound)
+  for name in ["Practice", "Practice pace"] { tab.click(name) }
+  tab.scroll_by(css(".scene"), 0.0, 5000.0)
+  heading = tab.bounding_box(css("h2"))
+  expect becomes_true(20s, () => tab.is_visible("The second walk is playing…"))
+  if shows_sound {
+    phone.expect_playable_by_eye(tab)
+  } else {
+    expect tab.bounding_box(css("h2")) == heading
+  }
+}
+
+// The tenth walk has a longer question, the Tanakas have the longest name, and a browser that has
+// no sound adds a warning.
+test "there's room to play every evening by eye" with Speaker = FakeSpeaker { is_broken: true } {
+  set_time_limit(120s)
+  phone = each(tall, narrow)
+  var game = game_after(each(Family.okafor, Family.tanaka), 0)
+  for evening in Evening.all {
+    game.begin(evening, 1)
+    for position in 0..9 { expect game.answer(evening, position, :bark) }
+  }
+
+  tab = phone.open(game, true)
+  for evening in Evening.all {
+    for name in [evening.day.first_bytes(3), "Carry on from walk 10"] { tab.click(name) }
+    expect tab.has_text(css(".strip"), "This browser can't play sound.")
+    phone.expect_playable_by_eye(tab)
+  }
+}
+
 test "going on to an evening opens it with its day and title in view" {
   set_time_limit(120s)
   phone = each(tall, narrow)
@@ -116,7 +154,7 @@ test "moving house opens with the new family's name in view" {
 fn headings(tab: BrowserTab) -> List<Text> { tab.texts(css(".panel :is(h2, h3)")) }
 
 // The key is pressed at the foot of the page, where the stairs hide the most.
-test "whichever control is pressed, the first heading that it brings up is in view" {
+test "whichever control is pressed, what it brings up is in view" {
   set_time_limit(120s)
   (game, presses) = places()[each(0..12)]
   (phone, shows_sound) = each((tall, true), (narrow, false), (sideways, true))
@@ -132,6 +170,10 @@ test "whichever control is pressed, the first heading that it brings up is in vi
     after = headings(tab)
     if after.first_where(heading => not before.has(heading)) is some(new) {
       phone.expect_in_view(tab, css(".panel :is(h2, h3)", text: new))
+    }
+
+    if tab.count(css("#answers")) == 1 and tab.stored(:local, "shows-sound") == "true" {
+      phone.expect_playable_by_eye(tab)
     }
 
     tab.store(:local, "shows-sound", "{shows_sound}")

@@ -2,7 +2,9 @@
 import json
 import test_tabs { css, open_blank_tab, wait }
 import ./game { Game }
-import ./helpers { FakeSpeaker, focus_control, game_after, game_retrying, go_to, places, saved_game }
+import ./helpers {
+  FakeSpeaker, focus_control, game_after, game_retrying, go_to, places, saved_game,
+}
 import ./sound/speaker { Speaker }
 
 with test_tabs, Speaker = FakeSpeaker {}

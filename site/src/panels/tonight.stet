@@ -23,7 +23,9 @@ pub view Tonight(evening: Evening) {
 }
 
 view Heading(evening: Evening) {
-  <hgroup id="heading"><p class="eyebrow">"{evening.day} evening"</p><h2>{evening.title}</h2></hgroup>
+  <hgroup id="heading">
+    <p class="eyebrow">"{evening.day} evening"</p><h2>{evening.title}</h2>
+  </hgroup>
 }
 
 view Results(block: Block) {

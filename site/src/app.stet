@@ -51,7 +51,7 @@ claim before session.save(next) {
 }
 
 // Nothing goes around those, or around the check for a stale tab.
-claim never uses Storage.set except [session.save, sound_strip.show_sound]
+claim never uses Storage.set except [session.save, stage.show_sound]
 
 // Every walk that's heard goes through stage.play, and so has its claims.
 claim never uses footsteps.render except [stage.play]

@@ -128,6 +128,18 @@ test "there's room to play every evening by eye" with Speaker = FakeSpeaker { is
   }
 }
 
+// The first half scrolls the page, which can put an answer where the replay was.
+test "a double click on a replay doesn't answer" {
+  set_time_limit(120s)
+  tab = narrow.open(known_game(), true)
+  for name in ["Practice", "Practice pace"] { tab.click(name) }
+  wait(1s)
+  tab.scroll_by(css(".scene"), 0.0, 5000.0)
+  replay = tab.bounding_box("Replay first")
+  tab.double_click("Replay first")
+  expect tab.bounding_boxes(css(".choice"))[0].overlaps(replay) and tab.count(css(".outcome")) == 0
+}
+
 test "going on to an evening opens it with its day and title in view" {
   set_time_limit(120s)
   phone = each(tall, narrow)
@@ -160,7 +172,9 @@ test "whichever control is pressed, what it brings up is in view" {
   (phone, shows_sound) = each((tall, true), (narrow, false), (sideways, true))
   tab = phone.open(game, shows_sound)
   go_to(tab, game, presses)
-  var number = 1
+
+  // The first stop is the tab's panel itself, which isn't a control.
+  var number = 2
   expect focus_control(tab, number)
   while tab.count(css("main :focus")) == 1 {
     before = headings(tab)

@@ -68,6 +68,7 @@ pub fn hear_member() {
   member = @current?.waiting?.member else return
   hear_both.stop()
   session.watch(Visit { walker: :member(member), setting: Setting { shoes: member.usual_shoes } })
+  if stage.shows_sound { scroll.to_drawing() }
 }
 
 pub fn answer(chosen: Place) {

@@ -20,5 +20,10 @@ pub fn to_question() {
   Window.scroll_into_view("heading")
 }
 
+pub fn to_drawing() {
+  Window.scroll_into_view("answers")
+  Window.scroll_into_view("drawing")
+}
+
 // The browser has just scrolled to the button that goes on, since that takes the focus.
 pub fn to_outcome() { Window.scroll_into_view("outcome") }

@@ -1,7 +1,9 @@
 // What's happening on the stairs right now, in sound and in the picture.
+import storage
 import ./block { Reaction }
 import ./household { Household }
 import ./picture/trace
+import ./scroll
 import ./sound/dog_sounds
 import ./sound/footsteps { walk_length }
 import ./sound/speaker { Speaker }
@@ -23,6 +25,17 @@ pub var has_no_sound = false
 
 pub live is_walking = walk.running
 
+live sound_switch = storage.slot("shows-sound", false)
+
+// With this on, the game can be played by eye.
+pub live shows_sound = @sound_switch.value
+
+// On a phone, this moves the strip from one side of the question to the other.
+pub fn show_sound(is_shown: Bool) {
+  @sound_switch.set(is_shown)
+  if is_shown { scroll.to_drawing() } else { scroll.to_question() }
+}
+
 pub fn play(take next: Show) {
   // The speaker is given this walker's own walk, whatever they wear and whether or not it's dark.
   claim before footsteps.render(gait, setting) {
@@ -43,6 +56,7 @@ pub fn play(take next: Show) {
   @wave = trace.wave_path(track)
   sound(track)
   walk(F64(walk_length(gait)))
+  if @shows_sound and not next.is_lit { scroll.to_drawing() }
 }
 
 // Turns the light on, with the walker already at the door.

@@ -33,6 +33,10 @@ dd { margin: 2px 0 0 }
 
   /* On a small screen the answers come first, unless the sound is being played by eye. */
   .can-wait { order: 1 }
+
+  /* Then nothing comes between the drawing and the question. */
+  .by-eye .alert { order: -1 }
+
   .guide { grid-template-columns: 1fr 1fr; gap: 4px 8px; min-height: 84px; font-size: .72rem; line-height: 1.25 }
   .guide div { padding-inline-start: 8px }
   dt { font-size: inherit }

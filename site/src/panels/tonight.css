@@ -29,4 +29,10 @@
   .answer { display: flex; align-items: center; min-height: 56px; padding: 6px 10px }
 }
 
+/* The stairs, the drawing and all five answers have to fit a short phone together. */
+@media (max-width: 520px) and (max-height: 720px) {
+  .answers { gap: 6px; --portrait-size: 36px }
+  .answer { min-height: 48px; padding-block: 3px }
+}
+
 @media (max-width: 359px) { .answer { gap: 6px; padding-inline: 6px; font-size: 1rem } }

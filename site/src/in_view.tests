@@ -128,6 +128,15 @@ test "there's room to play every evening by eye" with Speaker = FakeSpeaker { is
   }
 }
 
+test "the warning that there's no sound is in view when it first appears"
+    with Speaker = FakeSpeaker { is_broken: true } {
+  set_time_limit(120s)
+  phone = each(tall, narrow)
+  tab = phone.open(known_game(), false)
+  tab.click("Bottles")
+  phone.expect_in_view(tab, css(".strip .alert"))
+}
+
 // The first half scrolls the page, which can put an answer where the replay was.
 test "a double click on a replay doesn't answer" {
   set_time_limit(120s)

@@ -108,7 +108,7 @@ p { margin: 0 }
 @media (max-width: 359px) { [role="tab"] { font-size: .82rem } }
 @media (hover: none), (max-width: 480px) { kbd.shortcut { display: none } }
 
-#heading, #upshot, #answers, #outcome, #drawing { scroll-margin-block: 4px 12px }
+#heading, #upshot, #answers, #outcome, #drawing, #no-sound { scroll-margin-block: 4px 12px }
 
 /* What's scrolled to mustn't end up under the scene, which is pinned on a phone. This is its height,
    and the 7 px of its border. */

@@ -25,5 +25,7 @@ pub fn to_drawing() {
   Window.scroll_into_view("drawing")
 }
 
+pub fn to_warning() { Window.scroll_into_view("no-sound") }
+
 // The browser has just scrolled to the button that goes on, since that takes the focus.
 pub fn to_outcome() { Window.scroll_into_view("outcome") }

@@ -54,9 +54,11 @@ pub fn play(take next: Show) {
   @time = 0.0
   @reaction = none
   @wave = trace.wave_path(track)
+  was_warned = @has_no_sound
   sound(track)
   walk(F64(walk_length(gait)))
   if @shows_sound and not next.is_lit { scroll.to_drawing() }
+  if next.is_lit and @has_no_sound and not was_warned { scroll.to_warning() }
 }
 
 // Turns the light on, with the walker already at the door.

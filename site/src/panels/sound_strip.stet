@@ -33,7 +33,7 @@ pub view SoundStrip() {
       <Guide/>
     }
     if stage.has_no_sound {
-      <p class="alert warning" role="alert">
+      <p id="no-sound" class="alert warning" role="alert">
         "This browser can't play sound. In the dark, turn on “Show the sound” to play by eye."
       </p>
     }

@@ -45,6 +45,33 @@ test "the link is the page's address, wherever that is, and then the family" {
   expect saved_game(friend).household == known_game().household and friend.address() == address
 }
 
+// Presses the button, and gives the link whether it was copied or only shown.
+fn send_link(tab: BrowserTab) -> Text {
+  tab.click(copy_button)
+  if tab.texts(css(".address")) is [shown] { return on_this_site(shown) }
+  expect tab.is_visible("Link copied.")
+  on_this_site(tab.copied() else panic("nothing was copied"))
+}
+
+fn expect_first_link_kept() {
+  tab = open_tab("/")
+  walks = tab.texts(css(".member small"))
+  sent = send_link(tab)
+  tab.reload()
+  expect tab.texts(css(".member small")) == walks and tab.is_disabled("You've met 0 of 4")
+  expect send_link(tab) == sent
+
+  tab.visit("/{tanakas}")
+  wait(1s)
+  expect tab.is_visible("Go to live with the Tanakas?")
+}
+
+test "copying a link on a first visit saves its family, so another link asks first" {
+  expect_first_link_kept()
+}
+
+test "so does being shown one" with Copier = RefusingCopier {} { expect_first_link_kept() }
+
 test "the link is the same before and after playing, and copying it changes nothing" {
   set_time_limit(120s)
   tab = open_tab("/")

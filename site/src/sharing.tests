@@ -7,6 +7,7 @@ import ./helpers {
   game_retrying, lesson_taken, drawn_gait, FakeSpeaker, begin_lesson, game_after, known_game,
   meet_everyone, open_with, play, play_rounds, saved_game,
 }
+import ./link
 import ./sound/speaker { Speaker }
 
 with test_tabs, Speaker = FakeSpeaker {}
@@ -15,6 +16,7 @@ const copy_button = "Copy a link to this family"
 const okafors = "#okafor-830080165195-610040085065-720000125130-500120045000"
 const tanakas = "#tanaka-500000045195-610040085130-720080125065-830120165000"
 const morenos = "#moreno-720120085000-830000165065-500040125195-610080045130"
+const damaged = `{"household":`
 const unreadable = "That link couldn't be read."
 
 data RefusingCopier {}
@@ -71,6 +73,47 @@ test "copying a link on a first visit saves its family, so another link asks fir
 }
 
 test "so does being shown one" with Copier = RefusingCopier {} { expect_first_link_kept() }
+
+// The tab shows one thing, and the browser has since come to hold another, which it may have
+// missed.
+fn expect_sender_keeps_family() {
+  tab = if each(none, some(played_game())) is some(game) { open_with(game) } else { open_tab("/") }
+  game = each(none, some(Game(:moreno, 1)), some(played_game()), some(game_after(:okafor, 1)))
+  saved = if game is some(it) { some(json.encode(it)) } else { each(none, some(Text(damaged))) }
+  tab.store(:local, "footsteps", saved, is_heard: each(true, false))
+  shown = tab.texts(css(".member small"))
+  sent = send_link(tab)
+  if game is none {
+    expect tab.texts(css(".member small")) == shown
+  } else {
+    expect tab.stored(:local, "footsteps") == saved
+  }
+
+  expect sent == "/#{link.write(saved_game(tab).household)}"
+  if saved == damaged { expect tab.stored(:local, "footsteps.unread") == damaged }
+}
+
+test "whatever a tab shows, the family that it copies is saved, and no saved game changes" {
+  expect_sender_keeps_family()
+}
+
+test "the same goes for a link that's only shown" with Copier = RefusingCopier {} {
+  expect_sender_keeps_family()
+}
+
+test "a browser that won't save still gives the link, and saves its family once it can" {
+  tab = open_tab("/")
+  tab.set_storage_full(true)
+  met = each(0, 1)
+  if met == 1 { tab.click("Listen to Pip") }
+  sent = send_link(tab)
+  expect tab.stored_keys(:local).is_empty()
+
+  tab.set_storage_full(false)
+  expect send_link(tab) == sent
+  tab.reload()
+  expect tab.is_disabled("You've met {met} of 4") and send_link(tab) == sent
+}
 
 test "the link is the same before and after playing, and copying it changes nothing" {
   set_time_limit(120s)
@@ -194,7 +237,7 @@ test "a link that can't be read leaves a game where it was, each time that it's 
 
 test "a link doesn't hide that the saved game was damaged" {
   tab = open_blank_tab()
-  tab.store(:local, "footsteps", `{"household":`)
+  tab.store(:local, "footsteps", damaged)
   if each(true, false) {
     tab.visit("/")
     wait(1s)
@@ -204,7 +247,7 @@ test "a link doesn't hide that the saved game was damaged" {
   wait(1m)
   expect tab.is_visible("Meet the Tanakas") and tab.count(css(".toast")) == 1
   expect tab.is_visible("Your saved game couldn't be read, so this is a new one.")
-  expect tab.stored(:local, "footsteps.unread") == `{"household":`
+  expect tab.stored(:local, "footsteps.unread") == damaged
 }
 
 // Opens a link in a new tab, or pastes it into one that's open, in a browser that has this game.

@@ -76,8 +76,10 @@ that has the page open, and the part after the `#` leaves the address bar at onc
 If the part after the `#` is cut short or can't be understood, the page says "That link couldn't be
 read.", and is otherwise as it would have been.
 
-Copying saves nothing. So on a first visit, a reload before anyone has been met still deals new walks,
-and opening the link brings back the ones that were sent.
+In a browser that has no saved game, or one that can't be read, the button also saves the family on the
+screen, whether the link is copied or only shown. From then on it's a saved game like any other. If the
+browser won't save, the link is still given. A tab that has missed another tab's game first shows that
+game, and the link is to its family.
 
 ## The rules
 
@@ -215,9 +217,15 @@ same four times for each member.
   family, and the rest of "Sharing a family". The page tests use a stand-in for a clipboard that
   refuses.
 
-**A link carries the family and nothing else of the sender's game, and copying one changes nothing.**
-- Proved: the copy button never reads or changes what's saved, and a game with a new family starts with
-  nobody met, no evenings and no scores.
+**Whoever sends a link keeps the family that she sent, and copying never changes a game that's already
+saved, in any tab.** The one exception is a browser that won't save.
+- Proved: the button's save is held to the rules above, like any other, so it loses no result or best
+  score, and changes no family but a first visit's.
+- Only tested: that it saves just when the browser has no game that can be read, and that the link is to
+  the saved family. The tests try tabs that have missed a save, and storage that's full or damaged.
+
+**A link carries the family and nothing else of the sender's game.**
+- Proved: a game with a new family starts with nobody met, no evenings and no scores.
 - Only tested: that the link is the same before and after playing. It's written from the family alone.
 
 These are also proved:

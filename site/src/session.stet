@@ -1,4 +1,5 @@
 // The saved game, and where the player is in it.
+import json
 import random
 import storage
 import widgets/toasts
@@ -21,10 +22,12 @@ pub type Phase = resting | listening(Int) | revealed(Int)
 pub var screen = Screen.meet
 pub var phase = Phase.resting
 
+const save_key = "footsteps"
+
 var first_game = Game(:okafor, fresh_seed())
 
 // Another tab may have answered the visit that's playing here, or drawn new ones.
-live saved = storage.slot("footsteps", @first_game, on.outside_change: catch_up())
+live saved = storage.slot(save_key, @first_game, on.outside_change: catch_up())
 
 pub live progress = @saved.value
 
@@ -73,9 +76,21 @@ fn save(next: Game) -> Bool {
   if not is_saved {
     catch_up()
     scroll.to_heading()
+  } else if next == seen {
+    write_unchanged(next)
   }
 
   is_saved
+}
+
+// `change` can skip a game that the slot already holds, though the browser may not have it. Over
+// text that can't be read even `set` does, so that's set aside here, as the slot would have done.
+fn write_unchanged(game: Game) {
+  if not @saved.is_unreadable {
+    @saved.set(game)
+  } else if Storage.set(:local, "{save_key}.unread", Storage.get(:local, save_key)) {
+    _ = Storage.set(:local, save_key, json.encode(game))
+  }
 }
 
 // Takes in whatever this tab has missed.
@@ -139,6 +154,20 @@ pub fn start_with(household: Household) -> Bool {
   if was_unreadable { tell_of_replaced_save() }
   switch_to(:meet)
   true
+}
+
+// Sees that the family on the screen will outlast a reload, and returns it. If this tab has missed
+// another's game, that one is now on the screen.
+pub fn keep_family() -> Household {
+  shown = copy @progress.household
+  @saved.read_again()
+
+  // The slot itself counts a game as found even if the browser refused to save it.
+  if Storage.get(:local, save_key) is none or @saved.is_unreadable {
+    _ = save(if @is_first_visit { Game.living_with(shown) } else { copy @progress })
+  }
+
+  @progress.household
 }
 
 // A link saves its game before the usual message could be read.

@@ -101,6 +101,13 @@ test "the same goes for a link that's only shown" with Copier = RefusingCopier {
   expect_sender_keeps_family()
 }
 
+test "copying doesn't interrupt the walk that's playing" {
+  tab = open_with(known_game())
+  tab.click("Listen to Pip")
+  tab.click(copy_button)
+  expect not Speaker.heard.is_empty()
+}
+
 test "a browser that won't save still gives the link, and saves its family once it can" {
   tab = open_tab("/")
   tab.set_storage_full(true)
@@ -115,12 +122,12 @@ test "a browser that won't save still gives the link, and saves its family once 
   expect tab.is_disabled("You've met {met} of 4") and send_link(tab) == sent
 }
 
-test "the link is the same before and after playing, and copying it changes nothing" {
+test "the link is the same before and after playing, and copying it changes no saved game" {
   set_time_limit(120s)
   tab = open_tab("/")
   tab.set_frame_rate(1)
   first = copy_link(tab)
-  expect tab.stored_keys(:local).is_empty() and tab.is_disabled("You've met 0 of 4")
+  expect saved_game(tab).is_untouched() and tab.is_disabled("You've met 0 of 4")
 
   for name in ["Nana Bea", "Ada", "Otis", "Pip"] { tab.click("Listen to {name}") }
   play(tab, :monday, visit => visit.right_answer())

@@ -36,6 +36,14 @@ test "the message stays until the new game is saved, and the old text is set asi
   expect tab.stored(:local, "footsteps.unread") == saved
 }
 
+test "copying a link saves the new game, and so the message goes" {
+  tab = open_with(damaged)
+  expect is_told(tab)
+  tab.click("Copy a link to this family")
+  expect not is_told(tab) and saved_game(tab).is_untouched()
+  expect tab.stored(:local, "footsteps.unread") == damaged
+}
+
 test "the message is added to a live region that's already on the page" {
   tab = open_with(damaged)
   expect tab.attribute(css(".toasts"), "aria-live") == "polite" and tab.count(css(".toast")) == 0

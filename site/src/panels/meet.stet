@@ -38,7 +38,7 @@ pub view Meet(household: Household) {
       }
     />
     <WayOn/>
-    <CopyLink key={household} household={household}/>
+    <CopyLink household={household}/>
   </section>
 }
 
@@ -57,20 +57,21 @@ view WayOn() {
 }
 
 view CopyLink(household: Household) {
-  claim never uses Storage
+  claim never uses Storage except [session.keep_family]
 
-  // The link, if the browser wouldn't copy it.
-  var refused: Text? = none
+  // The link, if the browser wouldn't copy it, and the family that it leads to.
+  var refused: (Text, Household)? = none
 
   action copy_link() {
     skip if running
 
-    address = sharing.link_to(household)
+    sent = session.keep_family()
+    address = sharing.link_to(sent)
     if await Copier.put(address) is :copied {
       @refused = none
       toasts.show("Link copied.", kind: :success)
     } else {
-      @refused = address
+      @refused = (address, sent)
       Window.scroll_into_view("by-hand")
     }
   }
@@ -78,7 +79,7 @@ view CopyLink(household: Household) {
   <div class="sharing">
     <button on.click={copy_link()}><Icon name={icons.link}/>"Copy a link to this family"</button>
     <div id="by-hand" role="status">
-      if @refused is some(address) {
+      if @refused is some((address, sent)) and sent == household {
         <p class="note">"This browser won't copy the link, so here it is to copy by hand."</p>
         <p class="address">{address}</p>
       }

@@ -2,13 +2,7 @@
 // Opens the built page in Chromium, and records what it really sends to the loudspeaker. A page
 // test can't do that, since it only hears a fake Speaker.
 import assert from "node:assert/strict"
-import { spawn } from "node:child_process"
-import { once } from "node:events"
-import { mkdtemp, readFile, rm } from "node:fs/promises"
-import { createServer } from "node:http"
-import { tmpdir } from "node:os"
-import { extname, join } from "node:path"
-import { setTimeout as sleep } from "node:timers/promises"
+import { inChromium, serveSite, until } from "./support/chromium.mjs"
 
 const game = {
   household: {
@@ -72,14 +66,6 @@ function onsetNear(levels, near) {
   return moments.reduce((best, at) => (jump(at) > jump(best) ? at : best))
 }
 
-async function until(what, condition) {
-  for (let tries = 0; tries < 600; tries++) {
-    if (await condition()) return
-    await sleep(50)
-  }
-  assert.fail(`gave up waiting until ${what}`)
-}
-
 // Runs on the audio thread, and reports the loudest sample of each millisecond. It keeps time by
 // counting samples, so a busy machine doesn't change what's measured.
 function recorder() {
@@ -133,73 +119,8 @@ function prepare(game) {
   }
 }
 
-async function serveSite() {
-  const types = { ".html": "text/html", ".js": "text/javascript", ".css": "text/css" }
-  const server = createServer(async (request, response) => {
-    const path = request.url === "/" ? "/index.html" : join("/", request.url)
-    const body = path === "/recorder.js"
-      ? `(${recorder})()`
-      : await readFile(join(process.env.SITE, path)).catch(() => null)
-    response.writeHead(body ? 200 : 404, { "content-type": types[extname(path)] ?? "text/plain" })
-    response.end(body)
-  })
-  await once(server.listen(0, "127.0.0.1").unref(), "listening")
-  return `http://127.0.0.1:${server.address().port}/`
-}
-
-// Returns a function that makes a call of Chromium's DevTools protocol, over its pipes.
-function connect(chromium) {
-  const waiting = new Map()
-  let unread = ""
-  chromium.stdio[4].setEncoding("utf8").on("data", text => {
-    const messages = (unread + text).split("\0")
-    unread = messages.pop()
-    for (const reply of messages.map(each => JSON.parse(each))) waiting.get(reply.id)?.(reply)
-  })
-
-  return (method, params, sessionId) => new Promise((resolve, reject) => {
-    const id = waiting.size + 1
-    waiting.set(id, ({ error, result }) => (error ? reject(Error(error.message)) : resolve(result)))
-    chromium.stdio[3].write(JSON.stringify({ id, method, params, sessionId }) + "\0")
-  })
-}
-
-// Returns a function that runs an expression in the tab, as if a person had asked for it.
-async function openTab(call, url) {
-  const { targetId } = await call("Target.createTarget", { url: "about:blank" })
-  const { sessionId } = await call("Target.attachToTarget", { targetId, flatten: true })
-  const source = `(${prepare})(${JSON.stringify(game)})`
-  await call("Page.enable", {}, sessionId)
-  await call("Page.addScriptToEvaluateOnNewDocument", { source }, sessionId)
-  await call("Page.navigate", { url }, sessionId)
-
-  const run = async expression => {
-    const options = { expression, userGesture: true, awaitPromise: true, returnByValue: true }
-    const { result, exceptionDetails } = await call("Runtime.evaluate", options, sessionId)
-    assert(!exceptionDetails, result.description)
-    return result.value
-  }
+const { url } = await serveSite("/", { "recorder.js": `(${recorder})()` })
+await inChromium(url, `(${prepare})(${JSON.stringify(game)})`, async run => {
   await until("the page loads", () => run(`"press" in window`))
-  return run
-}
-
-const url = await serveSite()
-const profile = await mkdtemp(join(tmpdir(), "footsteps-"))
-const flags = ["--headless", "--remote-debugging-pipe", "--disable-background-networking"]
-
-// Chromium can't have its own sandbox as root.
-if (process.getuid?.() === 0) flags.push("--no-sandbox")
-
-const chromium = spawn(
-  process.env.CHROME_PATH ?? "chromium",
-  [...flags, `--user-data-dir=${profile}`],
-  { stdio: ["ignore", "ignore", "ignore", "pipe", "pipe"], timeout: 180_000 },
-)
-const closed = once(chromium, "close")
-try {
-  await checkSpeaker(await openTab(connect(chromium), url))
-} finally {
-  chromium.kill()
-  await closed
-  await rm(profile, { recursive: true, force: true, maxRetries: 10 })
-}
+  await checkSpeaker(run)
+})

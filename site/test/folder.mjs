@@ -1,0 +1,39 @@
+#!/usr/bin/env node
+// Serves the built page from a folder, with nothing at the top of the site. A page test can't do
+// that, since it finds the page's files wherever it's opened.
+import assert from "node:assert/strict"
+import { inChromium, serveSite, until } from "./support/chromium.mjs"
+
+const okafors = "#okafor-830080165195-610040085065-720000125130-500120045000"
+
+// Runs in the tab before the page does.
+function prepare() {
+  navigator.clipboard.writeText = async text => { window.copied = text }
+}
+
+async function checkFolder(folder) {
+  const { url, missed } = await serveSite(folder)
+  await inChromium(url + okafors, `(${prepare})()`, async run => {
+    // A question that's asked just as the tab reloads gets no answer.
+    const waitFor = (what, expression) => until(what, () => run(expression).catch(() => false))
+    for (const isReloaded of [false, true]) {
+      if (isReloaded) await run("window.isLeaving = true; setTimeout(() => location.reload())")
+      await waitFor(
+        `${folder} shows the family`,
+        `!window.isLeaving && document.querySelector("h2").textContent === "Meet the Okafors"`,
+      )
+      await waitFor(`the address is just ${folder}`, `location.href === "${url}"`)
+      await run(`document.querySelector(".sharing button").click()`)
+      await waitFor("the link is copied", `"copied" in window`)
+      assert.equal(await run("copied"), url + okafors)
+    }
+
+    // A browser with no window may not ask for the icon.
+    for (const file of await run(`[...document.querySelectorAll("link")].map(it => it.href)`)) {
+      await (await fetch(file)).arrayBuffer()
+    }
+  })
+  assert.deepEqual(missed, [])
+}
+
+for (const folder of ["/", "/dog/", "/games/dog%20days/"]) await checkFolder(folder)

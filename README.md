@@ -7,8 +7,11 @@ It's written in Stet, whose pages are experimental. It has been tried only in Ch
 
     stet run --watch    # serves it at http://127.0.0.1:8080, and needs Node 22.15 or later
     stet test           # runs the tests, some of them in Chromium
-    stet test --scripts # also records the real sound, with `chromium` on PATH or CHROME_PATH set
+    stet test --scripts # also tries the built page, with `chromium` on PATH or CHROME_PATH set
     stet prove          # proves the claims
+
+The built page can be served from any folder, such as /dog/, and a link that's copied there leads back
+there. A browser keeps one game for each site, so copies in two folders of a site share it.
 
 ## How to play
 
@@ -215,7 +218,7 @@ same four times for each member.
   100 characters. Cut short anywhere, it reads as no family at all.
 - Only tested: that the button copies that text after the page's address, that opening it saves that
   family, and the rest of "Sharing a family". The page tests use a stand-in for a clipboard that
-  refuses.
+  refuses. site/test/folder.mjs opens and copies a link with the built page in a folder.
 
 **Whoever sends a link keeps the family that she sent, and copying never changes a game that's already
 saved, in any tab.** The one exception is a browser that won't save.
@@ -245,7 +248,7 @@ These are also proved:
 The rest is only tested: the other scores, the drawings, the dog's sounds, that each family is dealt
 afresh, that the page names nobody in the dark, older and damaged saves, double clicks and two tabs at
 once. So is it that every screen fits a width of 320 px, where the logbook is about 1,000 px high, and
-that results open in view. The message about a damaged save is marked for screen readers to announce,
+all that "How to play" says is in view on a phone. The message about a damaged save is marked for screen readers to announce,
 but hasn't been tried with one.
 
 Nobody has listened to it yet. The sounds were checked by measuring and drawing their samples, and
@@ -253,12 +256,12 @@ the minimum differences and the lessons haven't been tried on players.
 
 ## The code
 
-All of it is in site/src, but for the one script in site/test.
+All of it is in site/src, but for the scripts in site/test.
 
 | Where | What |
 |-|-|
 | gait, setting, household, stranger, visit, evening, block, report, slips, round, lesson, game, link | The rules, with their claims |
-| session, moving, sharing, practice, stage, keys | The page's state: the saved game, the question before a move, links, the lesson, what's on the stairs, and the keyboard |
+| session, moving, sharing, practice, stage, keys, scroll | The page's state: the saved game, the question before a move, links, the lesson, what's on the stairs, the keyboard, and what's in view |
 | sound/ | The synthesizer, and the one file that uses Web Audio |
 | picture/ | The house, the dog, the walkers and the rhythm drawings, in SVG |
 | app, panels/, words | The screens and what they say |

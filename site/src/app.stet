@@ -1,4 +1,5 @@
 // Footsteps on the Stairs: the page's frame, and which panel is beside the scene.
+import site
 import widgets/dialog
 import widgets/tabs
 import widgets/toasts
@@ -16,6 +17,9 @@ import ./sharing { BrowserCopier, Copier }
 import ./sound/footsteps
 import ./sound/speaker { BrowserSpeaker, Speaker }
 import ./stage
+
+// The page works from any folder.
+const config = site.Config { base: "./" }
 
 with Speaker = BrowserSpeaker {}, Copier = BrowserCopier {}
 

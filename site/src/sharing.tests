@@ -37,8 +37,9 @@ fn on_this_site(whole: Str) -> Text {
   "/{rest.cut('/').1 else panic("{whole} has no path")}"
 }
 
+// A page test has the site's files only at the top, so test/folder.mjs tries folders.
 test "the link is the page's address, wherever that is, and then the family" {
-  address = each("/", "/index.html", "/games/dog%20days/?class=4b&term=2", `/?folder=a\b`)
+  address = each("/", "/index.html", "/?class=4b&term=2", `/?folder=a\b`)
   tab = open_with(known_game())
   tab.visit(address)
   expect on_this_site(copy_link(tab)) == "{address}{okafors}" and tab.address() == address

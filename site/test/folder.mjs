@@ -1,6 +1,6 @@
 #!/usr/bin/env node
 // Serves the built page from a folder, with nothing at the top of the site. A page test can't do
-// that, since it finds the page's files wherever it's opened.
+// that, since it always has the site's files at the top.
 import assert from "node:assert/strict"
 import { inChromium, serveSite, until } from "./support/chromium.mjs"
 
@@ -11,8 +11,9 @@ function prepare() {
   navigator.clipboard.writeText = async text => { window.copied = text }
 }
 
-async function checkFolder(folder) {
-  const { url, missed } = await serveSite(folder)
+async function checkFolder(folder, ending = "") {
+  const site = await serveSite(folder)
+  const url = site.url + ending
   await inChromium(url + okafors, `(${prepare})()`, async run => {
     // A question that's asked just as the tab reloads gets no answer.
     const waitFor = (what, expression) => until(what, () => run(expression).catch(() => false))
@@ -22,7 +23,7 @@ async function checkFolder(folder) {
         `${folder} shows the family`,
         `!window.isLeaving && document.querySelector("h2").textContent === "Meet the Okafors"`,
       )
-      await waitFor(`the address is just ${folder}`, `location.href === "${url}"`)
+      await waitFor(`the address is just ${folder}${ending}`, `location.href === "${url}"`)
       await run(`document.querySelector(".sharing button").click()`)
       await waitFor("the link is copied", `"copied" in window`)
       assert.equal(await run("copied"), url + okafors)
@@ -33,7 +34,10 @@ async function checkFolder(folder) {
       await (await fetch(file)).arrayBuffer()
     }
   })
-  assert.deepEqual(missed, [])
+  assert.deepEqual(site.missed, [])
 }
 
-for (const folder of ["/", "/dog/", "/games/dog%20days/"]) await checkFolder(folder)
+await checkFolder("/")
+await checkFolder("/dog/")
+await checkFolder("/dog/", "index.html")
+await checkFolder("/games/dog%20days/", "?class=4b&term=2")

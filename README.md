@@ -46,15 +46,16 @@ higher. Leaving or reloading before then drops it. Playing in another tab doesn'
 moves house.
 
 On a phone, the page scrolls so that what a press brings up is in view, below the stairs:
-- Every screen opens with its heading in view. "See what you learned", "See the whole week" and "See your
-  score" show the verdict or the score too.
-- After an answer, so are the line that says who it was and its explanation. The button that goes on may
-  then need a scroll.
+- A button or a tab opens its screen with the heading in view. "See what you learned", "See the whole
+  week" and "See your score" show the verdict or the score too.
+- An answer shows the line that says who it was, and its explanation. The button that goes on may then
+  need a scroll.
 - With "Show the sound" on, each walk in the dark begins with its whole drawing in view, even a replay or
   a lesson's second walk. The answers are too, at 390 by 664 and 320 by 640. In a window that has no room
   for both, as on a phone that's held sideways, the drawing comes first.
 - A walk that's played from Family, an outcome or the logbook leaves the page still, so that the next can
-  be played at once. It shows on the stairs, and its drawing may need a scroll.
+  be played at once. It shows on the stairs, and its drawing may need a scroll. If there turns out to be
+  no sound, the page scrolls once, to say so.
 
 If the saved game can't be read, the page starts a new one and says so, until you dismiss the message
 or the new game is first saved. The old text is then kept under "footsteps.unread". A tab that was

@@ -1,22 +1,23 @@
 import random
 import ./helpers { expect_even }
 import ./link
+import ./samples { known_link }
 import ./visit { Answer }
 
-fn visits_on(evening: Evening, seed: Int) -> List<Visit> {
+fn deal_from_seed(evening: Evening, seed: Int) -> List<Visit> {
   var rng = random.new(seed)
   household = Household(:okafor, edit rng)
   evening.draw_visits(household, edit rng)
 }
 
 test "everyone in the family comes at least once" (evening: Evening, seed: u32) {
-  visits = visits_on(evening, seed)
+  visits = deal_from_seed(evening, seed)
   expect Member.all.all(member => visits.any(visit => visit.walker == :member(member)))
 }
 
 test "the shoes mislead more often as the week goes on" (seed: u32) {
   misleading = Evening.all.map(
-    evening => visits_on(evening, seed).count(it => it.answer_by_shoes() != it.right_answer())
+    evening => deal_from_seed(evening, seed).count(it => it.answer_by_shoes() != it.right_answer())
   )
   expect misleading == [7, 9, 9, 9, 11]
 }
@@ -29,13 +30,13 @@ test "floors change from Wednesday, and bags come from Thursday" {
     (Evening.thursday, 3, 3),
     (Evening.friday, 3, 3),
   )
-  visits = visits_on(evening, 1) + visits_on(evening, 2) + visits_on(evening, 3)
+  visits = deal_from_seed(evening, 1) + deal_from_seed(evening, 2) + deal_from_seed(evening, 3)
   expect Set.of(visits.map(visit => visit.setting.floor)).size == floors
   expect Set.of(visits.map(visit => visit.setting.bag)).size == bags
 }
 
 fn many_draws_of(evening: Evening) -> List<List<Visit>> {
-  List.filled_by(3000, seed => visits_on(evening, seed))
+  List.filled_by(3000, seed => deal_from_seed(evening, seed))
 }
 
 test "every floor and bag is as likely for a stranger as for each member, in any shoes" {
@@ -91,7 +92,7 @@ test "the family wear their own shoes, one another's and new ones as each evenin
   seed: u32,
 ) {
   mixes = Evening.all.map(evening => {
-    family = visits_on(evening, seed).filter(visit => not visit.is_stranger())
+    family = deal_from_seed(evening, seed).filter(visit => not visit.is_stranger())
     own = family.count(visit => visit.answer_by_shoes() == visit.right_answer())
     new = family.count(visit => visit.answer_by_shoes() == :bark)
     (own, family.size - own - new, new)
@@ -104,7 +105,7 @@ test "three strangers wear shoes like the family's, and one wears unfamiliar one
   evening: Evening,
   seed: u32,
 ) {
-  strangers = visits_on(evening, seed).filter(visit => visit.is_stranger())
+  strangers = deal_from_seed(evening, seed).filter(visit => visit.is_stranger())
   expect strangers.size == 4
   expect strangers.count(visit => visit.setting.shoes is :clogs | :wellies) == 1
 }
@@ -153,8 +154,7 @@ test "a stranger who's as near to Otis as to Ada comes in neither's shoes" {
     Gait { pace: 500, unevenness: 0, roll: 165, scuff: 65 },
     Gait { pace: 830, unevenness: 40, roll: 125, scuff: 0 },
   )
-  family = "okafor-830080165195-610040085065-720000125130-500120045000"
-  expect shoes_worn(gait, family, each(Evening.monday, Evening.tuesday), 1000)
+  expect shoes_worn(gait, known_link, each(Evening.monday, Evening.tuesday), 1000)
     == [:slippers, :sneakers, :clogs, :wellies]
 }
 
@@ -266,7 +266,10 @@ test "the strangers' places are evenly spread over every possible order, on each
   evening = Evening.all[each(0..5)]
   var times_seen = Map<List<Bool>, Int>()
   for seed in 0..9900 {
-    times_seen.get_or_insert(visits_on(evening, seed).map(visit => visit.is_stranger()), 0) += 1
+    times_seen.get_or_insert(
+      deal_from_seed(evening, seed).map(visit => visit.is_stranger()),
+      0,
+    ) += 1
   }
 
   expect times_seen.size == 495

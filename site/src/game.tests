@@ -1,6 +1,8 @@
 import ./gait { Gait }
-import ./helpers { game_after, game_retrying, known_game, known_household, lesson_taken }
 import ./report { Score }
+import ./samples {
+  first_release_save, game_after, game_retrying, known_game_with, lesson_taken, old_mix_save,
+}
 import ./setting { Setting }
 import ./visit { Visit }
 
@@ -119,8 +121,6 @@ test "a saved game that breaks a rule isn't read" {
   expect json.try_decode<Game>(too_few) is none
 }
 
-const first_release_save: Str = embed "first_release_save.json"
-
 // Its Monday strangers are closer to the family than any that are drawn now.
 test "a game that the first release saved can be played on" {
   var game = json.try_decode<Game>(first_release_save) else panic("it can't be read")
@@ -128,8 +128,6 @@ test "a game that the first release saved can be played on" {
   expect game.has_met_everyone() and game.answer(:monday, 2, :name(:gran))
   expect game.block(:monday)?.attempts().map(attempt => attempt.is_right()) == [false, false, true]
 }
-
-const old_mix_save: Str = embed "old_mix_save.json"
 
 // The shoes used to mislead on five of Monday's walks, and on all of Friday's.
 test "finished and unfinished evenings keep the mix of shoes that they were saved with" {
@@ -142,15 +140,16 @@ test "finished and unfinished evenings keep the mix of shoes that they were save
 
 // The stranger walks as much like Otis as like Ada, and so is no longer dealt in boots.
 test "a saved stranger keeps the shoes of a member who ties for nearest, and the verdict stays" {
-  setting = `"setting":{"shoes":"boots","floor":"wood","bag":"nothing"}`
-  tied = Gait { pace: 500, unevenness: 0, roll: 165, scuff: 65 }
-  walkers =
-    List.filled(4, "\"stranger\":{as_saved(tied)}") + List.filled(8, Text(`"member":"father"`))
-  visits = walkers.map(walker => "\{\"walker\":\{{walker}},{setting}}").join(",")
-  answers = List.filled(12, `{"name":"father"}`).join(",")
-  block = "\"household\":{known_household},\"evening\":\"monday\",\"visits\":[{visits}]"
-  attempts = known_game("[\"monday\",\{{block},\"answers\":[{answers}]}]").finished_attempts()
-  expect attempts[0].visit == Visit { walker: :stranger(tied), setting: Setting { shoes: :boots } }
+  setting = Setting { shoes: :boots }
+  tied = Visit {
+    walker: :stranger(Gait { pace: 500, unevenness: 0, roll: 165, scuff: 65 }),
+    setting,
+  }
+
+  visits = List.filled(4, tied) + List.filled(8, Visit { walker: :member(:father), setting })
+  game = known_game_with(:monday, visits, List.filled(12, Answer.name(:father)))
+  attempts = game.finished_attempts()
+  expect attempts[0].visit == tied
   expect report.score(attempts) == Score { right: 8, total: 12 }
   expect report.weigh(attempts).verdict() == :shoes
 }

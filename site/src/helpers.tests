@@ -5,8 +5,8 @@ import ./evening { Evening }
 import ./gait { Gait, Trait }
 import ./game { Game }
 import ./household { Family, Member }
-import ./lesson { Lesson }
 import ./round { Place }
+import ./samples { game_after, game_retrying }
 import ./sound/speaker { Speaker }
 import ./visit { Answer, Visit }
 
@@ -52,67 +52,15 @@ pub fn visits_on(tab: BrowserTab, evening: Evening) -> List<Visit> {
   saved_game(tab).block(evening)?.visits else panic("{evening.day} hasn't begun")
 }
 
-// A game in which everyone has been met, and the dog has barked at Monday's first few walks.
-pub fn game_after(family: Family, barks: Int) -> Game {
-  var game = Game(family, u64(Int(family)))
-  for member in Member.all { game.meet(member) }
-  game.begin(:monday, 1)
-  for position in 0..barks { expect game.answer(:monday, position, :bark) }
-  game
-}
-
-// A game in which Monday has been finished, and the dog has barked at the first few walks of a new
-// try.
-pub fn game_retrying(barks: Int) -> Game {
-  var game = game_after(:okafor, 12)
-  game.begin(:monday, 2)
-  for position in 0..barks { expect game.answer(:monday, position, :bark) }
-  game
-}
-
-// Ada and Otis walk as they do in the cases of the ticket that added lessons.
-pub const known_household = """
-  \{"family":"okafor","gaits":[
-    \{"pace":830,"unevenness":80,"roll":165,"scuff":195},
-    \{"pace":610,"unevenness":40,"roll":85,"scuff":65},
-    \{"pace":720,"unevenness":0,"roll":125,"scuff":130},
-    \{"pace":500,"unevenness":120,"roll":45,"scuff":0}]}
-  """
-
-// That household has been met, and `blocks` is the JSON of any evenings.
-pub fn known_game(blocks: Str = "") -> Game {
-  met = `["gran","mother","father","child"]`
-  json.try_decode<Game>("\{\"household\":{known_household},\"met\":{met},\"blocks\":[{blocks}]}")
-    else panic("the game can't be read")
-}
-
-// Every evening has been played without a mistake.
-pub fn whole_week() -> Game {
-  var game = known_game()
-  for evening in Evening.all {
-    game.begin(evening, 1)
-    for position, visit in copy game.block(evening)?.visits else [] {
-      expect game.answer(evening, position, visit.right_answer())
-    }
-  }
-
-  game
-}
-
-// A whole lesson, in which the rounds with these numbers, counting from 1, were answered wrongly.
-pub fn lesson_taken(game: Game, quality: Trait, wrong: [Int], seed: u64 = 1) -> Lesson {
-  var lesson = Lesson(game.household, quality, seed)
-  while lesson.waiting?.answer is some(right) {
-    lesson.answer(if wrong.has(lesson.turns.size + 1) { right.other() } else { right })
-  }
-
-  lesson
+pub fn open_with_text(saved: Str) -> BrowserTab {
+  tab = open_blank_tab()
+  tab.store(:local, "footsteps", saved)
+  tab.visit("/")
+  tab
 }
 
 pub fn open_with(game: Game) -> BrowserTab {
-  tab = open_blank_tab()
-  tab.store(:local, "footsteps", json.encode(game))
-  tab.visit("/")
+  tab = open_with_text(json.encode(game))
   tab.set_frame_rate(4)
   tab
 }

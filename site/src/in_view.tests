@@ -4,10 +4,10 @@ import test_tabs { BrowserTab, becomes_true, css, wait }
 import ./evening { Evening }
 import ./game { Game }
 import ./helpers {
-  FakeSpeaker, begin, focus_control, game_after, give, go_on, go_to, known_game, open_with, places,
-  play_rounds, whole_week,
+  FakeSpeaker, begin, focus_control, give, go_on, go_to, open_with, places, play_rounds,
 }
 import ./household { Family }
+import ./samples { game_after, known_game, whole_week }
 import ./sound/speaker { Speaker }
 
 with test_tabs, Speaker = FakeSpeaker {}

@@ -1,4 +1,5 @@
-import ./helpers { expect_even, known_game, lesson_taken }
+import ./helpers { expect_even }
+import ./samples { known_game, lesson_taken }
 
 fn levels_of(lesson: Lesson) -> Text {
   lesson.turns.map(turn => Text(turn.round.level.label.first_bytes(1))).join("")

@@ -1,10 +1,8 @@
 import random
-import ./helpers { known_game }
+import ./samples { known_household, known_link }
 
-const okafors = "okafor-830080165195-610040085065-720000125130-500120045000"
-
-test "the Okafors' link is the one that has been sent out" {
-  expect write(known_game().household) == okafors and parse(okafors) == known_game().household
+test "the known Okafors' link is the one that has been sent out" {
+  expect write(known_household()) == known_link and parse(known_link) == known_household()
 }
 
 test "a link gives back its family, and no beginning of it gives any" (family: Family, seed: u32) {
@@ -16,8 +14,8 @@ test "a link gives back its family, and no beginning of it gives any" (family: F
 }
 
 test "a link with any one character changed, dropped or added can't be read" {
-  for at in 0..okafors.size {
-    (head, own, tail) = (okafors[..at], okafors[at..at + 1], okafors[at + 1..])
+  for at in 0..known_link.size {
+    (head, own, tail) = (known_link[..at], known_link[at..at + 1], known_link[at + 1..])
     expect parse("{head}{tail}") is none
     for other in "0123456789-+ aoé".chars {
       expect "{other}" == own or parse("{head}{other}{tail}") is none
@@ -26,9 +24,9 @@ test "a link with any one character changed, dropped or added can't be read" {
   }
 }
 
-expect parse(okafors.replace("okafor", "smith")) is none
-expect parse("{okafors}-") is none
-expect parse("{okafors}-500120045000") is none
+expect parse(known_link.replace("okafor", "smith")) is none
+expect parse("{known_link}-") is none
+expect parse("{known_link}-500120045000") is none
 
 // Two members can't share a pace, though each of these is in its range.
-expect parse(okafors.replace("-610", "-720")) is none
+expect parse(known_link.replace("-610", "-720")) is none

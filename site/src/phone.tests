@@ -2,10 +2,10 @@
 import test_tabs { BrowserTab, css, wait }
 import ./game { Game }
 import ./helpers {
-  FakeSpeaker, answer_round, begin, begin_lesson, game_after, give, go_on, known_game, open_with,
-  play_rounds, whole_week,
+  FakeSpeaker, answer_round, begin, begin_lesson, give, go_on, open_with, play_rounds,
 }
 import ./household { Family }
+import ./samples { game_after, known_game, whole_week }
 import ./sound/speaker { Speaker }
 
 with test_tabs, Speaker = FakeSpeaker {}

@@ -3,9 +3,9 @@ import json
 import test_tabs { BrowserTab, css, open_tab, wait }
 import ./game { Game, Marks }
 import ./helpers {
-  FakeSpeaker, answer_round, begin_lesson, game_after, known_game, lesson_taken, open_with, play,
-  play_rounds, saved_game,
+  FakeSpeaker, answer_round, begin_lesson, open_with, play, play_rounds, saved_game,
 }
+import ./samples { game_after, known_game, lesson_taken }
 import ./sound/speaker { Speaker }
 
 with test_tabs, Speaker = FakeSpeaker {}

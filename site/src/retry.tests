@@ -1,9 +1,9 @@
 // Trying a finished evening again.
 import test_tabs { BrowserTab, css, wait }
 import ./helpers {
-  FakeSpeaker, begin, game_retrying, give, go_on, meet_everyone, open_with, play, saved_game,
-  visits_on,
+  FakeSpeaker, begin, give, go_on, meet_everyone, open_with, play, saved_game, visits_on,
 }
+import ./samples { game_retrying }
 import ./sound/speaker { Speaker }
 import ./visit { Visit }
 

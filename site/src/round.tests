@@ -1,8 +1,9 @@
 import random
-import ./helpers { expect_even, known_game }
+import ./helpers { expect_even }
+import ./samples { known_household }
 
 fn many_rounds(quality: Trait, level: Level, count: Int) -> List<Round> {
-  household = known_game().household
+  household = known_household()
   var rng = random.new(1), rounds = List<Round>()
   for _ in 0..count { rounds.push(Round(household, quality, level, edit rng)) }
   rounds
@@ -39,7 +40,7 @@ test "every member has a stranger at every level, in any shoes but their own" {
     (Trait.roll, [80, 60, 40]),
     (Trait.scuff, [130, 98, 65]),
   )
-  household = known_game().household
+  household = known_household()
   for i, level in Level.all {
     rounds = many_rounds(quality, level, 1000)
     expect_even(rounds.map(round => (round.member, round.setting.shoes)), 4 * 5)

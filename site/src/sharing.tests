@@ -1,22 +1,21 @@
 // Copying a link to a family, and opening one.
 import json
 import test_tabs { BrowserTab, css, open_blank_tab, open_tab, wait }
-import ./gait { Gait }
 import ./game { Game }
-import ./helpers {
-  game_retrying, lesson_taken, drawn_gait, FakeSpeaker, begin_lesson, game_after, known_game,
-  meet_everyone, open_with, play, play_rounds, saved_game,
-}
+import ./helpers { FakeSpeaker, begin_lesson, drawn_gait, open_with, play, play_rounds, saved_game }
 import ./link
+import ./samples {
+  damaged_save, game_after, game_retrying, known_gaits, known_game, known_household, known_link,
+  lesson_taken,
+}
 import ./sound/speaker { Speaker }
 
 with test_tabs, Speaker = FakeSpeaker {}
 
 const copy_button = "Copy a link to this family"
-const okafors = "#okafor-830080165195-610040085065-720000125130-500120045000"
+const okafors = "#{known_link}"
 const tanakas = "#tanaka-500000045195-610040085130-720080125065-830120165000"
 const morenos = "#moreno-720120085000-830000165065-500040125195-610080045130"
-const damaged = `{"household":`
 const unreadable = "That link couldn't be read."
 
 data RefusingCopier {}
@@ -45,7 +44,7 @@ test "the link is the page's address, wherever that is, and then the family" {
   expect on_this_site(copy_link(tab)) == "{address}{okafors}" and tab.address() == address
 
   friend = open_tab("{address}{okafors}", browser: "friend")
-  expect saved_game(friend).household == known_game().household and friend.address() == address
+  expect saved_game(friend).household == known_household() and friend.address() == address
 }
 
 // Presses the button, and gives the link whether it was copied or only shown.
@@ -80,7 +79,12 @@ test "so does being shown one" with Copier = RefusingCopier {} { expect_first_li
 fn expect_sender_keeps_family() {
   tab = if each(none, some(played_game())) is some(game) { open_with(game) } else { open_tab("/") }
   game = each(none, some(Game(:moreno, 1)), some(played_game()), some(game_after(:okafor, 1)))
-  saved = if game is some(it) { some(json.encode(it)) } else { each(none, some(Text(damaged))) }
+  saved = if game is some(it) {
+    some(json.encode(it))
+  } else {
+    each(none, some(Text(damaged_save)))
+  }
+
   tab.store(:local, "footsteps", saved, is_heard: each(true, false))
   shown = tab.texts(css(".member small"))
   sent = send_link(tab)
@@ -91,7 +95,9 @@ fn expect_sender_keeps_family() {
   }
 
   expect sent == "/#{link.write(saved_game(tab).household)}"
-  if saved == damaged { expect tab.stored(:local, "footsteps.unread") == damaged }
+  if saved == damaged_save {
+    expect tab.stored(:local, "footsteps.unread") == damaged_save
+  }
 }
 
 test "whatever a tab shows, the family that it copies is saved, and no saved game changes" {
@@ -176,14 +182,9 @@ test "a friend gets the same four walks, and nothing else of the sender's game" 
   }
 
   expect saved_game(friend).is_untouched() and friend.count(css("dialog")) == 0
-  for (name, pace, unevenness, roll, scuff) in [
-    ("Nana Bea", 830, 80, 165, 195),
-    ("Ada", 610, 40, 85, 65),
-    ("Otis", 720, 0, 125, 130),
-    ("Pip", 500, 120, 45, 0),
-  ] {
+  for i, name in ["Nana Bea", "Ada", "Otis", "Pip"] {
     friend.click("Listen to {name}")
-    expect drawn_gait(friend, ".trace") == Gait { pace, unevenness, roll, scuff }
+    expect drawn_gait(friend, ".trace") == known_gaits[i]
   }
 }
 
@@ -245,7 +246,7 @@ test "a link that can't be read leaves a game where it was, each time that it's 
 
 test "a link doesn't hide that the saved game was damaged" {
   tab = open_blank_tab()
-  tab.store(:local, "footsteps", damaged)
+  tab.store(:local, "footsteps", damaged_save)
   if each(true, false) {
     tab.visit("/")
     wait(1s)
@@ -255,7 +256,7 @@ test "a link doesn't hide that the saved game was damaged" {
   wait(1m)
   expect tab.is_visible("Meet the Tanakas") and tab.count(css(".toast")) == 1
   expect tab.is_visible("Your saved game couldn't be read, so this is a new one.")
-  expect tab.stored(:local, "footsteps.unread") == damaged
+  expect tab.stored(:local, "footsteps.unread") == damaged_save
 }
 
 // Opens a link in a new tab, or pastes it into one that's open, in a browser that has this game.
@@ -304,7 +305,7 @@ test "a link to other Okafors asks too, and says that they aren't the same" {
   tab = open_over(played_game(), okafors, each(true, false))
   expect tab.has_text(css("dialog"), "the same names as your family, but they walk differently")
   tab.click("Move house")
-  expect saved_game(tab) == Game.living_with(known_game().household)
+  expect saved_game(tab) == Game.living_with(known_household())
 }
 
 test "a link to the family that the dog lives with keeps her game" {

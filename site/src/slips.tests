@@ -2,12 +2,12 @@ import json
 import test_tabs { BrowserTab, css }
 import ./evening { Evening }
 import ./game { Game }
-import ./helpers {
-  FakeSpeaker, known_game, known_household, meet_everyone, open_with, play, saved_game,
-}
+import ./helpers { FakeSpeaker, meet_everyone, open_with, play, saved_game }
 import ./household { Member }
+import ./samples { first_release_save, known_game, known_game_with, old_mix_save }
+import ./setting { Setting }
 import ./sound/speaker { Speaker }
-import ./visit { Answer }
+import ./visit { Answer, Visit, Walker }
 
 with test_tabs, Speaker = FakeSpeaker {}
 
@@ -42,10 +42,6 @@ test "with all twelve right, no stranger got past" {
   expect_slips(tab, "No stranger got past you.", [])
 }
 
-fn saved_visit(walker: Str) -> Text {
-  "\{\"walker\":{walker},\"setting\":\{\"shoes\":\"clogs\",\"floor\":\"wood\",\"bag\":\"nothing\"}}"
-}
-
 // The first two strangers get these answers, and the other two are barked at. So is Pip, and Nana
 // Bea is taken for Otis.
 fn after_thursday(first: Answer, second: Answer) -> Game {
@@ -54,16 +50,11 @@ fn after_thursday(first: Answer, second: Answer) -> Game {
     Gait { pace: 555, unevenness: 0, roll: 125, scuff: 130 },
     Gait { pace: 830, unevenness: 20, roll: 165, scuff: 195 },
     Gait { pace: 500, unevenness: 120, roll: 105, scuff: 0 },
-  ].map(
-    it => "\{\"stranger\":\{\"pace\":{it.pace},\"unevenness\":{it.unevenness},"
-      + "\"roll\":{it.roll},\"scuff\":{it.scuff}}}"
-  )
+  ]
   family = [Member.child, :gran, :mother, :father, :child, :gran, :mother, :father]
-  visits = (strangers + family.map(it => "\{\"member\":\"{it.name}\"}")).map(it => saved_visit(it))
-  var game = known_game(
-    "[\"thursday\",\{\"household\":{known_household},\"evening\":\"thursday\","
-      + "\"visits\":[{visits.join(",")}],\"answers\":[]}]"
-  )
+  walkers = strangers.map(gait => Walker.stranger(gait)) + family.map(it => Walker.member(it))
+  visits = walkers.map(walker => Visit { walker, setting: Setting { shoes: :clogs } })
+  var game = known_game_with(:thursday, visits, [])
 
   var answers: List<Answer> = [first, second, :bark, :bark, :bark, :name(:father)]
   for member in family[2..] { answers.push(:name(member)) }
@@ -116,9 +107,6 @@ test "Week adds up the finished results, and leaves out a new try and an unfinis
   tab.store(:local, "footsteps", json.encode(game))
   expect_slips(tab, "6 strangers got past you.", [4, 5, 5, 2], "unevenness")
 }
-
-const first_release_save: Str = embed "first_release_save.json"
-const old_mix_save: Str = embed "old_mix_save.json"
 
 test "an older save's result counts, and its unfinished evening doesn't" {
   tab = open_with(known_game())

@@ -2,9 +2,8 @@
 import json
 import test_tabs { css, open_blank_tab, wait }
 import ./game { Game }
-import ./helpers {
-  FakeSpeaker, focus_control, game_after, game_retrying, go_to, places, saved_game,
-}
+import ./helpers { FakeSpeaker, focus_control, go_to, places, saved_game }
+import ./samples { game_after, game_retrying }
 import ./sound/speaker { Speaker }
 
 with test_tabs, Speaker = FakeSpeaker {}

@@ -1,21 +1,12 @@
 // What the page says when the saved game can't be read.
 import test_tabs { BrowserTab, css, open_blank_tab, open_tab, wait }
-import ./helpers { FakeSpeaker, give, meet_everyone, saved_game, visits_on }
+import ./helpers { FakeSpeaker, give, meet_everyone, open_with_text, saved_game, visits_on }
+import ./samples { damaged_save, first_release_save, old_mix_save }
 import ./sound/speaker { Speaker }
 
 with test_tabs, Speaker = FakeSpeaker {}
 
 const message = "Your saved game couldn't be read, so this is a new one."
-const damaged = `{"household":`
-const first_release_save: Str = embed "first_release_save.json"
-const old_mix_save: Str = embed "old_mix_save.json"
-
-fn open_with(saved: Str) -> BrowserTab {
-  tab = open_blank_tab()
-  tab.store(:local, "footsteps", saved)
-  tab.visit("/")
-  tab
-}
 
 fn is_told(tab: BrowserTab) -> Bool {
   wait(1s)
@@ -23,7 +14,7 @@ fn is_told(tab: BrowserTab) -> Bool {
 }
 
 test "the message stays until the new game is saved, and the old text is set aside" {
-  saved = each(damaged, "null", old_mix_save.replace(`"pace":830`, `"pace":831`)[..])
+  saved = each(damaged_save, "null", old_mix_save.replace(`"pace":830`, `"pace":831`)[..])
   tab = meet_everyone()
   tab.store(:local, "footsteps", saved, is_heard: false)
   tab.reload()
@@ -37,28 +28,28 @@ test "the message stays until the new game is saved, and the old text is set asi
 }
 
 test "copying a link saves the new game, and so the message goes" {
-  tab = open_with(damaged)
+  tab = open_with_text(damaged_save)
   expect is_told(tab)
   tab.click("Copy a link to this family")
   expect not is_told(tab) and saved_game(tab).is_untouched()
-  expect tab.stored(:local, "footsteps.unread") == damaged
+  expect tab.stored(:local, "footsteps.unread") == damaged_save
 }
 
 test "the message is added to a live region that's already on the page" {
-  tab = open_with(damaged)
+  tab = open_with_text(damaged_save)
   expect tab.attribute(css(".toasts"), "aria-live") == "polite" and tab.count(css(".toast")) == 0
   expect is_told(tab) and tab.has_text(css(".toasts"), message)
 }
 
 test "dismissing the message saves nothing" {
-  tab = open_with(damaged)
+  tab = open_with_text(damaged_save)
   expect is_told(tab)
   tab.click(each("OK", "Dismiss"))
-  expect not is_told(tab) and tab.stored(:local, "footsteps") == damaged
+  expect not is_told(tab) and tab.stored(:local, "footsteps") == damaged_save
 }
 
 test "the message goes when another tab saves the new game, but not when a save fails" {
-  tab = open_with(damaged)
+  tab = open_with_text(damaged_save)
   if each(true, false) {
     expect is_told(tab)
     open_tab("/").click("Listen to Pip")
@@ -66,19 +57,19 @@ test "the message goes when another tab saves the new game, but not when a save 
   } else {
     tab.set_storage_full(true)
     tab.click("Listen to Pip")
-    expect is_told(tab) and tab.stored(:local, "footsteps") == damaged
+    expect is_told(tab) and tab.stored(:local, "footsteps") == damaged_save
   }
 }
 
 test "a tab that's open when the save is damaged keeps its game, and doesn't call it a new one" {
-  tab = open_with(old_mix_save)
+  tab = open_with_text(old_mix_save)
   results = saved_game(tab).finished_attempts()
   tab.click("Tue")
-  tab.store(:local, "footsteps", damaged, is_heard: each(true, false))
+  tab.store(:local, "footsteps", damaged_save, is_heard: each(true, false))
   expect not is_told(tab)
   tab.click("Prick up your ears")
   expect not is_told(tab) and saved_game(tab).finished_attempts() == results
-  expect tab.stored(:local, "footsteps.unread") == damaged
+  expect tab.stored(:local, "footsteps.unread") == damaged_save
 }
 
 test "a first visit and a good save show no message" {
@@ -86,11 +77,11 @@ test "a first visit and a good save show no message" {
   tab = meet_everyone()
   tab.reload()
   expect not is_told(tab) and tab.is_visible("On to Monday evening")
-  expect not is_told(open_with(old_mix_save))
+  expect not is_told(open_with_text(old_mix_save))
 }
 
 test "the first release's game shows no message, and carries on with the walks that it had" {
-  tab = open_with(first_release_save)
+  tab = open_with_text(first_release_save)
   expect not is_told(tab)
   before = visits_on(tab, :monday)
   tab.click("Mon")
@@ -103,7 +94,7 @@ test "the first release's game shows no message, and carries on with the walks t
 test "the message is in view and covers no control, on a phone too" {
   set_time_limit(120s)
   (width, height) = each((320, 640), (390, 800), (800, 360), (1280, 800))
-  tab = open_with(damaged)
+  tab = open_with_text(damaged_save)
   tab.resize(width, height)
   expect is_told(tab)
   toast = tab.bounding_box(css(".toast"))

@@ -1,9 +1,9 @@
 import test_tabs { BrowserTab, css, wait }
 import ../evening { Evening }
 import ../helpers {
-  FakeSpeaker, button_for, drawn_gait, game_after, game_retrying, meet_everyone, open_with, play,
-  saved_game, visits_on,
+  FakeSpeaker, button_for, drawn_gait, meet_everyone, open_with, play, saved_game, visits_on,
 }
+import ../samples { game_after, game_retrying }
 import ../sound/footsteps
 import ../sound/speaker { Speaker }
 

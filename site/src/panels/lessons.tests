@@ -1,9 +1,10 @@
 import test_tabs { BrowserTab, becomes_true, css, open_tab, wait }
 import ../gait { Gait }
 import ../helpers {
-  FakeSpeaker, answer_round, begin_lesson, drawn_gait, go_on, known_game, member_asked_for,
-  members_place, mood, open_with, play_rounds, who_shows,
+  FakeSpeaker, answer_round, begin_lesson, drawn_gait, go_on, member_asked_for, members_place, mood,
+  open_with, play_rounds, who_shows,
 }
+import ../samples { known_game, known_household }
 import ../setting { Bag, Floor, Setting, Shoes }
 import ../sound/dog_sounds
 import ../sound/footsteps
@@ -72,7 +73,7 @@ test "a round plays two whole walks in the dark, which differ only in the lesson
   expect who_shows(tab) == "nobody" and tab.count(css(".scene .lit")) == 0
 
   expect Trait.all.map(quality => (first.get(quality) - second.get(quality)).abs()) == gaps
-  expect [first, second].has(known_game().household.gait_of(member))
+  expect [first, second].has(known_household().gait_of(member))
   expect setting.shoes != member.usual_shoes
   wait(20s)
   expect status(tab) == "That was the second walk." and tab.count(css(".choice.current")) == 0
@@ -90,7 +91,7 @@ test "a replay or the member's own walk takes the pair's place, and isn't cut of
   tab.click("Replay both")
   expect Speaker.heard == first and becomes_true(20s, () => Speaker.heard == second)
 
-  home = known_game().household
+  home = known_household()
   tab.click("Replay both")
   tab.click("Hear {home.name_of(member)}")
   wait(20s)
@@ -106,7 +107,7 @@ test "until the answer, the page reads the same whichever walk is the member's" 
   tab = in_a_lesson("scuff")
   var screens = Set<List<Text>>(), places = Set<Place>()
   for _ in 0..8 {
-    name = known_game().household.name_of(member_asked_for(tab)) + ""
+    name = known_household().name_of(member_asked_for(tab)) + ""
     places.add(members_place(tab))
     tab.click("Show the sound")
     var seen = List<Text>()
@@ -127,7 +128,7 @@ test "until the answer, the page reads the same whichever walk is the member's" 
 test "the light shows who was chosen, and both walks are explained, drawn and replayed" {
   set_time_limit(120s)
   tab = in_a_lesson("scuff")
-  home = known_game().household
+  home = known_household()
   for is_right in [true, false, false, true] {
     (member, place, setting) = (member_asked_for(tab), members_place(tab), setting_heard(tab))
     (name, own) = (home.name_of(member), home.gait_of(member))

@@ -1,6 +1,7 @@
 import json
 import test_tabs { css, open_tab }
-import ../helpers { FakeSpeaker, begin, game_after, give, meet_everyone, play, saved_game }
+import ../helpers { FakeSpeaker, begin, give, meet_everyone, play, saved_game }
+import ../samples { damaged_save, game_after }
 import ../sound/speaker { Speaker }
 
 with test_tabs, Speaker = FakeSpeaker {}
@@ -93,7 +94,7 @@ test "a question about one family isn't left waiting for the next" {
 
 test "a damaged save gives a new game" {
   tab = meet_everyone()
-  tab.store(:local, "footsteps", `{"household":`)
+  tab.store(:local, "footsteps", damaged_save)
   tab.reload()
   tab.click("Listen to Pip")
   expect tab.is_disabled("You've met 1 of 4")

@@ -1,7 +1,5 @@
 import test_tabs { css, open_tab, role, wait }
-import ./helpers {
-  FakeSpeaker, begin, begin_lesson, drawn_gait, give, meet_everyone, mood, who_shows,
-}
+import ./helpers { FakeSpeaker, begin, begin_lesson, drawn_gait, meet_everyone, mood, who_shows }
 import ./setting { Setting }
 import ./sound/footsteps
 import ./words
@@ -53,22 +51,6 @@ test "the real speaker plays one walk over another without trouble" with test_ta
   wait(1s)
   tab.click("Listen to Pip")
   expect tab.count(role(:alert)) == 0 and tab.browser_messages().is_empty()
-}
-
-test "the page fits a phone, with the stairs and all five answers in view" with test_tabs {
-  set_time_limit(120s)
-  tab = meet_everyone()
-  tab.resize(360, 700)
-  expect not tab.overflows_horizontally(css("html"))
-  _ = begin(tab, :monday)
-  scene = tab.bounding_box(css(".scene"))
-  expect scene.y >= 0.0
-  for box in tab.bounding_boxes(css(".answer")) {
-    expect not box.overlaps(scene) and box.y + box.height <= 700.0
-  }
-
-  give(tab, :bark)
-  expect not tab.overflows_horizontally(css("html"))
 }
 
 test "no run of clicks, keys and reloads breaks the page" with test_tabs, Speaker = FakeSpeaker {} {

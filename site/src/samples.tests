@@ -100,3 +100,16 @@ pub const first_release_save: Str = embed "first_release_save.json"
 pub const old_mix_save: Str = embed "old_mix_save.json"
 
 pub const damaged_save = `{"household":`
+
+// This takes the most room. The Tanakas have the longest name, and Friday has the longest entries,
+// since its walkers carry bags.
+pub fn game_with_friday() -> Game {
+  var game = game_after(:tanaka, 0)
+  game.begin(:friday, 1)
+  for position, visit in copy game.block(:friday)?.visits else [] {
+    given = if position % 2 == 0 { visit.right_answer() } else { :name(:gran) }
+    expect game.answer(:friday, position, given)
+  }
+
+  game
+}

@@ -4,6 +4,7 @@ import test_tabs { BrowserTab, css, open_blank_tab, open_tab, wait }
 import ./game { Game }
 import ./helpers { FakeSpeaker, begin_lesson, drawn_gait, open_with, play, play_rounds, saved_game }
 import ./link
+import ./phones { narrow }
 import ./samples {
   damaged_save, game_after, game_retrying, known_gaits, known_game, known_household, known_link,
   lesson_taken,
@@ -153,15 +154,13 @@ test "the link is the same before and after playing, and copying it changes no s
 test "a link that the browser won't copy is shown whole, and fits a phone"
     with Copier = RefusingCopier {} {
   set_time_limit(120s)
-  tab = open_with(known_game())
-  tab.resize(320, 640)
+  tab = narrow.open(known_game())
   tab.click(copy_button)
   expect not tab.is_visible("Link copied.")
   expect tab.texts(css(".address")).map(shown => on_this_site(shown)) == ["/{okafors}"]
   expect not tab.overflows_horizontally(css("html"))
   expect not tab.overflows_horizontally(css(".address"))
-  (box, scene) = (tab.bounding_box(css(".address")), tab.bounding_box(css(".scene")))
-  expect box.y >= scene.y + scene.height and box.y + box.height <= 640.0
+  narrow.expect_in_view(tab, css(".address"))
 }
 
 test "a link that's shown goes when the family changes" with Copier = RefusingCopier {} {

@@ -1,5 +1,5 @@
 import random
-import ./helpers { expect_even }
+import ./helpers { each_of, expect_even }
 import ./link
 import ./samples { known_link }
 import ./visit { Answer }
@@ -67,7 +67,7 @@ test "one stranger's floor and bag say nothing of the next one's" {
 }
 
 test "neither the strangers nor the family favor one of the house's pairs, or one of the new" {
-  evening = Evening.all[each(0..5)]
+  evening = each_of(Evening.all)
   is_stranger = each(true, false)
   worn = many_draws_of(evening)
     .flat_map(visits => visits.filter(visit => visit.is_stranger() == is_stranger))
@@ -77,7 +77,7 @@ test "neither the strangers nor the family favor one of the house's pairs, or on
 }
 
 test "a walk's place in the evening says nothing of which member it is, or whose shoes they wear" {
-  draws = many_draws_of(Evening.all[each(0..5)])
+  draws = many_draws_of(each_of(Evening.all))
   var places = Map<(Answer, Answer), List<Int>>()
   for visits in draws {
     for place, visit in visits {
@@ -202,7 +202,7 @@ fn every_household() -> List<Household> {
 // A walk that can't be disguised is drawn again, which would never end if a family had no others.
 test "every evening can be dealt to every family" {
   set_time_limit(120s)
-  evening = Evening.all[each(0..5)]
+  evening = each_of(Evening.all)
   households = every_household()
   expect households.size == 24 * 24 * 24
   var rng = random.new(1)
@@ -263,7 +263,7 @@ test "the strangers come closer to the family on each evening from Wednesday" {
 // times in 9,900 evenings.
 test "the strangers' places are evenly spread over every possible order, on each evening" {
   set_time_limit(120s)
-  evening = Evening.all[each(0..5)]
+  evening = each_of(Evening.all)
   var times_seen = Map<List<Bool>, Int>()
   for seed in 0..9900 {
     times_seen.get_or_insert(

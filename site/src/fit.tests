@@ -1,7 +1,7 @@
 // Every screen fits the width of the smallest phone. What's in view on one is in in_view.tests.
 import test_tabs { BrowserTab, css, wait }
 import ./game { Game }
-import ./helpers { FakeSpeaker, answer_round, begin_lesson, give, go_on, open_with }
+import ./helpers { FakeSpeaker, answer_round, begin_lesson, each_of, give, go_on, open_with }
 import ./household { Family }
 import ./phones { narrow }
 import ./samples { game_after, game_with_friday }
@@ -19,7 +19,7 @@ fn expect_fit(tab: BrowserTab) {
 
 test "Family fits, with each family's names, before and after they're met" {
   set_time_limit(120s)
-  family = Family.all[each(0..4)]
+  family = each_of(Family.all)
   tab = narrow.open(Game(family, 1))
   expect_fit(tab)
   for name in [family.gran, family.mother, family.father, family.child] {

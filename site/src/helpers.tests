@@ -182,3 +182,6 @@ pub fn focus_control(tab: BrowserTab, number: Int) -> Bool {
   for _ in 0..number { tab.press("tab") }
   tab.count(css("main :focus")) == 1
 }
+
+// Runs the test once for each of the choices, however many there come to be.
+pub fn each_of<T: Copy>(choices: [T]) -> T { choices[each(0..choices.size)] }

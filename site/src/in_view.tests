@@ -2,10 +2,7 @@
 import json
 import test_tabs { BrowserTab, becomes_true, css, wait }
 import ./evening { Evening }
-import ./helpers {
-  FakeSpeaker, answer_round, begin, begin_lesson, focus_control, give, go_on, go_to, meet_everyone,
-  places, play_rounds,
-}
+import ./helpers { FakeSpeaker, answer_round, begin, begin_lesson, each_of, focus_control, give, go_on, go_to, meet_everyone, places, play_rounds }
 import ./household { Family }
 import ./phones { Phone, narrow, sideways, tall }
 import ./samples { game_after, game_with_friday, known_game, whole_week }
@@ -236,7 +233,7 @@ fn headings(tab: BrowserTab) -> List<Text> { tab.texts(css(".panel :is(h2, h3)")
 // The key is pressed at the foot of the page, where the stairs hide the most.
 test "whichever control is pressed, what it brings up is in view" {
   set_time_limit(120s)
-  (game, presses) = places()[each(0..12)]
+  (game, presses) = each_of(places())
   (phone, shows_sound) = each((tall, true), (narrow, false), (sideways, true))
   tab = phone.open(game, shows_sound: shows_sound)
   go_to(tab, game, presses)

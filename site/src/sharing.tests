@@ -25,10 +25,14 @@ RefusingCopier is Copier {
   fn put(self, text: Str) -> Copier.put { :refused }
 }
 
-fn copy_link(tab: BrowserTab) -> Text {
+// Presses the button, and gives the link as a tab can open it. If the browser refuses to copy, the
+// link has to be shown instead.
+fn copy_link(tab: BrowserTab, is_refused: Bool = false) -> Text {
   tab.click(copy_button)
-  expect tab.is_visible("Link copied.") and tab.count(css(".address")) == 0
-  tab.copied() else panic("nothing was copied")
+  shown = tab.texts(css(".address"))
+  expect tab.is_visible("Link copied.") == not is_refused
+  expect shown.size == if is_refused { 1 } else { 0 }
+  on_this_site(if is_refused { shown[0] } else { tab.copied() else panic("nothing was copied") })
 }
 
 // A tab opens an address that has no scheme or host.
@@ -42,27 +46,19 @@ test "the link is the page's address, wherever that is, and then the family" {
   address = each("/", "/index.html", "/?class=4b&term=2", `/?folder=a\b`)
   tab = open_with(known_game())
   tab.visit(address)
-  expect on_this_site(copy_link(tab)) == "{address}{okafors}" and tab.address() == address
+  expect copy_link(tab) == "{address}{okafors}" and tab.address() == address
 
   friend = open_tab("{address}{okafors}", browser: "friend")
   expect saved_game(friend).household == known_household() and friend.address() == address
 }
 
-// Presses the button, and gives the link whether it was copied or only shown.
-fn send_link(tab: BrowserTab) -> Text {
-  tab.click(copy_button)
-  if tab.texts(css(".address")) is [shown] { return on_this_site(shown) }
-  expect tab.is_visible("Link copied.")
-  on_this_site(tab.copied() else panic("nothing was copied"))
-}
-
-fn expect_first_link_kept() {
+fn expect_first_link_kept(is_refused: Bool) {
   tab = open_tab("/")
   walks = tab.texts(css(".member small"))
-  sent = send_link(tab)
+  sent = copy_link(tab, is_refused)
   tab.reload()
   expect tab.texts(css(".member small")) == walks and tab.is_disabled("You've met 0 of 4")
-  expect send_link(tab) == sent
+  expect copy_link(tab, is_refused) == sent
 
   tab.visit("/{tanakas}")
   wait(1s)
@@ -70,14 +66,16 @@ fn expect_first_link_kept() {
 }
 
 test "copying a link on a first visit saves its family, so another link asks first" {
-  expect_first_link_kept()
+  expect_first_link_kept(is_refused: false)
 }
 
-test "so does being shown one" with Copier = RefusingCopier {} { expect_first_link_kept() }
+test "so does being shown one" with Copier = RefusingCopier {} {
+  expect_first_link_kept(is_refused: true)
+}
 
 // The tab shows one thing, and the browser has since come to hold another, which it may have
 // missed.
-fn expect_sender_keeps_family() {
+fn expect_sender_keeps_family(is_refused: Bool) {
   tab = if each(none, some(played_game())) is some(game) { open_with(game) } else { open_tab("/") }
   game = each(none, some(Game(:moreno, 1)), some(played_game()), some(game_after(:okafor, 1)))
   saved = if game is some(it) {
@@ -88,7 +86,7 @@ fn expect_sender_keeps_family() {
 
   tab.store(:local, "footsteps", saved, is_heard: each(true, false))
   shown = tab.texts(css(".member small"))
-  sent = send_link(tab)
+  sent = copy_link(tab, is_refused)
   if game is none {
     expect tab.texts(css(".member small")) == shown
   } else {
@@ -102,11 +100,11 @@ fn expect_sender_keeps_family() {
 }
 
 test "whatever a tab shows, the family that it copies is saved, and no saved game changes" {
-  expect_sender_keeps_family()
+  expect_sender_keeps_family(is_refused: false)
 }
 
 test "the same goes for a link that's only shown" with Copier = RefusingCopier {} {
-  expect_sender_keeps_family()
+  expect_sender_keeps_family(is_refused: true)
 }
 
 test "copying doesn't interrupt the walk that's playing" {
@@ -121,13 +119,13 @@ test "a browser that won't save still gives the link, and saves its family once 
   tab.set_storage_full(true)
   met = each(0, 1)
   if met == 1 { tab.click("Listen to Pip") }
-  sent = send_link(tab)
+  sent = copy_link(tab)
   expect tab.stored_keys(:local).is_empty()
 
   tab.set_storage_full(false)
-  expect send_link(tab) == sent
+  expect copy_link(tab) == sent
   tab.reload()
-  expect tab.is_disabled("You've met {met} of 4") and send_link(tab) == sent
+  expect tab.is_disabled("You've met {met} of 4") and copy_link(tab) == sent
 }
 
 test "the link is the same before and after playing, and copying it changes no saved game" {
@@ -155,9 +153,7 @@ test "a link that the browser won't copy is shown whole, and fits a phone"
     with Copier = RefusingCopier {} {
   set_time_limit(120s)
   tab = narrow.open(known_game())
-  tab.click(copy_button)
-  expect not tab.is_visible("Link copied.")
-  expect tab.texts(css(".address")).map(shown => on_this_site(shown)) == ["/{okafors}"]
+  expect copy_link(tab, is_refused: true) == "/{okafors}"
   expect not tab.overflows_horizontally(css("html"))
   expect not tab.overflows_horizontally(css(".address"))
   narrow.expect_in_view(tab, css(".address"))
@@ -174,7 +170,7 @@ test "a link that's shown goes when the family changes" with Copier = RefusingCo
 test "a friend gets the same four walks, and nothing else of the sender's game" {
   var game = known_game()
   game.begin(:monday, 1)
-  friend = open_tab(on_this_site(copy_link(open_with(game))), browser: "friend")
+  friend = open_tab(copy_link(open_with(game)), browser: "friend")
   expect friend.is_visible("Meet the Okafors") and friend.is_disabled("You've met 0 of 4")
   for name in ["Mon", "Tue", "Wed", "Thu", "Fri", "Week", "Practice"] {
     expect friend.is_disabled(name)
@@ -193,7 +189,7 @@ test "a link leaves the address bar, and its game is saved and goes on as usual"
   expect tab.address() == "/"
   tab.reload()
   expect tab.is_visible("Meet the Tanakas") and tab.is_disabled("You've met 1 of 4")
-  expect on_this_site(copy_link(tab)) == "/{tanakas}"
+  expect copy_link(tab) == "/{tanakas}"
 
   for name in ["Obaachan", "Ren", "Kiko"] { tab.click("Listen to {name}") }
   for name in ["Week", "Meet a new family", "Move house"] { tab.click(name) }
@@ -204,7 +200,7 @@ test "a link leaves the address bar, and its game is saved and goes on as usual"
 test "a link's family is kept before anyone is met, and gives the same link again" {
   tab = open_tab("/{morenos}")
   if each(true, false) { tab.reload() }
-  expect tab.is_visible("Meet the Morenos") and on_this_site(copy_link(tab)) == "/{morenos}"
+  expect tab.is_visible("Meet the Morenos") and copy_link(tab) == "/{morenos}"
 }
 
 test "a link can be pasted into an open tab, and Back doesn't open it again" {
@@ -283,7 +279,7 @@ test "a link asks before it replaces a saved game, and a yes starts afresh with 
 
   tab.click("Move house")
   expect tab.is_visible("Meet the Tanakas") and tab.is_disabled("You've met 0 of 4")
-  expect saved_game(tab).is_untouched() and on_this_site(copy_link(tab)) == "/{tanakas}"
+  expect saved_game(tab).is_untouched() and copy_link(tab) == "/{tanakas}"
 }
 
 test "without a yes, a link leaves the game as it was, and isn't asked about again" {
@@ -309,7 +305,7 @@ test "a link to other Okafors asks too, and says that they aren't the same" {
 
 test "a link to the family that the dog lives with keeps her game" {
   tab = open_with(played_game())
-  own = on_this_site(copy_link(tab))
+  own = copy_link(tab)
   tab.click("Week")
   tab.visit(own)
   wait(1s)

@@ -2,7 +2,7 @@
 import json
 import test_tabs { css, open_blank_tab, wait }
 import ./game { Game }
-import ./helpers { FakeSpeaker, focus_control, go_to, places, saved_game }
+import ./helpers { FakeSpeaker, each_of, focus_control, go_to, places, saved_game }
 import ./samples { game_after, game_retrying }
 import ./sound/speaker { Speaker }
 
@@ -18,8 +18,8 @@ fn saves_after(game: Game) -> List<Game> {
 
 test "no control saves over a game that its tab hasn't shown, even with a yes" {
   set_time_limit(120s)
-  (game, presses) = places()[each(0..12)]
-  elsewhere = saves_after(game)[each(0..3)]
+  (game, presses) = each_of(places())
+  elsewhere = each_of(saves_after(game))
   tab = open_blank_tab()
   var number = 1
   loop {
@@ -59,7 +59,7 @@ test "whatever another tab saves, a question about the game before it is gone fo
   tab = open_blank_tab()
   go_to(tab, game, ["Week", "Meet a new family"])
   expect tab.count(css("dialog")) == 1
-  tab.store(:local, "footsteps", json.encode(saves_after(game)[each(0..3)]))
+  tab.store(:local, "footsteps", json.encode(each_of(saves_after(game))))
   expect tab.count(css("dialog")) == 0
 
   tab.store(:local, "footsteps", json.encode(game))

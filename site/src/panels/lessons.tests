@@ -1,8 +1,8 @@
 import test_tabs { BrowserTab, becomes_true, css, open_tab, wait }
 import ../gait { Gait }
 import ../helpers {
-  FakeSpeaker, answer_round, begin_lesson, drawn_gait, go_on, member_asked_for, members_place, mood,
-  open_with, play_rounds, who_shows,
+  FakeSpeaker, answer_round, begin_lesson, drawn_gait, each_of, go_on, member_asked_for,
+  members_place, mood, open_with, play_rounds, who_shows,
 }
 import ../samples { known_game, known_household }
 import ../setting { Bag, Floor, Setting, Shoes }
@@ -174,7 +174,7 @@ test "each round shows its level, and the end shows the score, the pass and ever
     ([5], [e, e, m, m, h, m, m, h, h, h], 3, "You passed. Good dog!"),
     ([2, 6], [e, e, e, e, m, m, e, e, m, m], 0, "You didn't pass this time."),
   ]
-  (wrong, levels, score, verdict) = lessons[each(0..3)]
+  (wrong, levels, score, verdict) = each_of(lessons)
   tab = in_a_lesson("unevenness")
   var rounds = List<Text>()
   for i, level in levels {

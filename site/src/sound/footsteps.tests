@@ -1,3 +1,4 @@
+import ../helpers { each_of }
 import ../setting { Floor, Shoes }
 import ./track { samples_per_ms }
 
@@ -89,7 +90,7 @@ const notched = [
 
 test "each notch of each trait is heard in all shoes, on all floors, with any bag" {
   set_time_limit(120s)
-  gait = notched[each(0..4)]
+  gait = each_of(notched)
   for shoes in Shoes.all {
     for floor in Floor.all {
       for bag in Bag.all {

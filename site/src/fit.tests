@@ -17,7 +17,7 @@ fn expect_fit(tab: BrowserTab) {
   }
 }
 
-test "Family fits, with each family's names, before and after they're met" {
+test "Family fits a phone, with each family's names, before and after they're met" {
   set_time_limit(120s)
   family = each_of(Family.all)
   tab = narrow.open(Game(family, 1))
@@ -29,7 +29,7 @@ test "Family fits, with each family's names, before and after they're met" {
   expect_fit(tab)
 }
 
-test "an evening, its results and Week all fit" {
+test "an evening, its results and Week all fit a phone" {
   set_time_limit(120s)
   tab = narrow.open(game_with_friday())
   for name in ["Fri", "Week", "Thu", "Prick up your ears"] {
@@ -41,7 +41,7 @@ test "an evening, its results and Week all fit" {
   expect_fit(tab)
 }
 
-test "all eight tabs fit, with none cut short" {
+test "all eight tabs fit a phone, with none cut short" {
   set_time_limit(120s)
   tab = narrow.open(game_after(:okafor, 0))
   expect tab.texts(css("[role=tab]"))
@@ -52,7 +52,7 @@ test "all eight tabs fit, with none cut short" {
   }
 }
 
-test "Practice fits, and so does each round of a lesson, and its end" {
+test "Practice fits a phone, and so does each round of a lesson, and its end" {
   set_time_limit(240s)
   tab = narrow.open(game_after(:tanaka, 0))
   begin_lesson(tab, "heel to toe")
@@ -70,7 +70,7 @@ test "Practice fits, and so does each round of a lesson, and its end" {
   expect_fit(tab)
 }
 
-test "the logbook is at most 1,000 px high, and has all that it has on a wide screen" {
+test "a phone's logbook is at most 1,000 px high, and has all that it has on a wide screen" {
   set_time_limit(120s)
   tab = open_with(game_with_friday())
   tab.click("Fri")

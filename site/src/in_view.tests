@@ -2,7 +2,10 @@
 import json
 import test_tabs { BrowserTab, becomes_true, css, wait }
 import ./evening { Evening }
-import ./helpers { FakeSpeaker, answer_round, begin, begin_lesson, each_of, focus_control, give, go_on, go_to, meet_everyone, places, play_rounds }
+import ./helpers {
+  FakeSpeaker, answer_round, begin, begin_lesson, each_of, focus_control, give, go_on, go_to,
+  meet_everyone, places, play_rounds,
+}
 import ./household { Family }
 import ./phones { Phone, narrow, sideways, tall }
 import ./samples { game_after, game_with_friday, known_game, whole_week }
@@ -35,7 +38,7 @@ test "after each of an evening's answers, who it was and the explanation are in 
   }
 }
 
-test "so they are after each of a lesson's, right or wrong, by the buttons or the keys" {
+test "a round's outcome is in view, whether it's right or wrong, by a button or by a key" {
   set_time_limit(120s)
   phone = each(tall, narrow)
   tab = phone.open(known_game(), shows_sound: each(false, true))
@@ -73,7 +76,7 @@ test "each of an evening's walks begins with its drawing and the answers in view
   }
 }
 
-test "so does each round of a lesson" {
+test "each of a lesson's rounds begins with its drawing and the answers in view" {
   set_time_limit(120s)
   phone = each(tall, narrow, sideways)
   tab = phone.open(known_game(), shows_sound: true)

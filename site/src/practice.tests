@@ -18,7 +18,7 @@ fn marks(tab: BrowserTab) -> List<Text> {
   tab.texts(css(".marks"))
 }
 
-test "the tenth answer saves the score, and a trait is passed by its best" {
+test "a lesson's tenth answer saves the score, and a trait is passed by its best" {
   set_time_limit(120s)
   tab = open_with(known_game())
   begin_lesson(tab, "scuff")
@@ -71,7 +71,7 @@ fn at_the_tenth_round(game: Game) -> BrowserTab {
   tab
 }
 
-test "the tenth answer adds its score to whatever another tab has saved, heard of or not" {
+test "a lesson's score is added to whatever another tab has saved, heard of or not" {
   set_time_limit(120s)
   var elsewhere = game_after(:okafor, 1)
   tab = at_the_tenth_round(elsewhere)

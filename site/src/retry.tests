@@ -106,7 +106,7 @@ test "the second half of a double click neither gives up a try nor starts anothe
   expect tab.is_visible("Monday, walk by walk")
 }
 
-test "both ways on from a try fit a small phone" {
+test "the buttons that give up a try and carry it on fit a small phone" {
   set_time_limit(120s)
   tab = open_with(game_retrying(11))
   tab.resize(320, 640)

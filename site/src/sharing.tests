@@ -69,7 +69,8 @@ test "copying a link on a first visit saves its family, so another link asks fir
   expect_first_link_kept(is_refused: false)
 }
 
-test "so does being shown one" with Copier = RefusingCopier {} {
+test "being shown a link on a first visit saves its family, so another link asks first"
+    with Copier = RefusingCopier {} {
   expect_first_link_kept(is_refused: true)
 }
 
@@ -103,7 +104,8 @@ test "whatever a tab shows, the family that it copies is saved, and no saved gam
   expect_sender_keeps_family(is_refused: false)
 }
 
-test "the same goes for a link that's only shown" with Copier = RefusingCopier {} {
+test "the family of a link that's only shown is saved, and no saved game changes"
+    with Copier = RefusingCopier {} {
   expect_sender_keeps_family(is_refused: true)
 }
 

@@ -73,7 +73,7 @@ test "a stranger is compared with the member who was named, and other mistakes c
   expect_slips(tab, sentence, counts, lesson)
 }
 
-test "the button opens its lesson, though not on the second half of a double click" {
+test "the button under the slips opens its lesson, but not on a double click's second half" {
   game = after_thursday(:name(:mother), :name(:mother))
   tab = open_with(game)
   tab.click(each("Thu", "Week"))

@@ -13,7 +13,15 @@ fn is_told(tab: BrowserTab) -> Bool {
   tab.has_text(css("body"), message)
 }
 
-test "the message stays until the new game is saved, and the old text is set aside" {
+test "a damaged save gives a new game" {
+  tab = meet_everyone()
+  tab.store(:local, "footsteps", damaged_save)
+  tab.reload()
+  tab.click("Listen to Pip")
+  expect tab.is_disabled("You've met 1 of 4")
+}
+
+test "a damaged save's message stays until the new game is saved, and its text is set aside" {
   saved = each(damaged_save, "null", old_mix_save.replace(`"pace":830`, `"pace":831`)[..])
   tab = meet_everyone()
   tab.store(:local, "footsteps", saved, is_heard: false)
@@ -27,7 +35,7 @@ test "the message stays until the new game is saved, and the old text is set asi
   expect tab.stored(:local, "footsteps.unread") == saved
 }
 
-test "copying a link saves the new game, and so the message goes" {
+test "copying a link saves the new game, and so a damaged save's message goes" {
   tab = open_with_text(damaged_save)
   expect is_told(tab)
   tab.click("Copy a link to this family")
@@ -35,20 +43,20 @@ test "copying a link saves the new game, and so the message goes" {
   expect tab.stored(:local, "footsteps.unread") == damaged_save
 }
 
-test "the message is added to a live region that's already on the page" {
+test "a damaged save's message is added to a live region that's already on the page" {
   tab = open_with_text(damaged_save)
   expect tab.attribute(css(".toasts"), "aria-live") == "polite" and tab.count(css(".toast")) == 0
   expect is_told(tab) and tab.has_text(css(".toasts"), message)
 }
 
-test "dismissing the message saves nothing" {
+test "dismissing a damaged save's message saves nothing" {
   tab = open_with_text(damaged_save)
   expect is_told(tab)
   tab.click(each("OK", "Dismiss"))
   expect not is_told(tab) and tab.stored(:local, "footsteps") == damaged_save
 }
 
-test "the message goes when another tab saves the new game, but not when a save fails" {
+test "a damaged save's message goes when another tab saves a game, but not when a save fails" {
   tab = open_with_text(damaged_save)
   if each(true, false) {
     expect is_told(tab)
@@ -72,7 +80,7 @@ test "a tab that's open when the save is damaged keeps its game, and doesn't cal
   expect tab.stored(:local, "footsteps.unread") == damaged_save
 }
 
-test "a first visit and a good save show no message" {
+test "a first visit and a good save aren't taken for a damaged one" {
   expect not is_told(open_tab("/"))
   tab = meet_everyone()
   tab.reload()
@@ -80,7 +88,7 @@ test "a first visit and a good save show no message" {
   expect not is_told(open_with_text(old_mix_save))
 }
 
-test "the first release's game shows no message, and carries on with the walks that it had" {
+test "the first release's game isn't taken for damaged, and carries on with its own walks" {
   tab = open_with_text(first_release_save)
   expect not is_told(tab)
   before = visits_on(tab, :monday)
@@ -91,7 +99,7 @@ test "the first release's game shows no message, and carries on with the walks t
   expect tab.is_visible("Oh dear. You barked at Abuela.") and visits_on(tab, :monday) == before
 }
 
-test "the message is in view and covers no control, on a phone too" {
+test "a damaged save's message is in view and covers no control, on a phone too" {
   set_time_limit(120s)
   (width, height) = each((320, 640), (390, 800), (800, 360), (1280, 800))
   tab = open_with_text(damaged_save)

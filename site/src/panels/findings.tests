@@ -71,7 +71,7 @@ test "Monday's seven misleading walks are enough for a verdict" {
   expect tab.is_visible(verdict)
 }
 
-test "a dog who barks at everyone is told neither" {
+test "a dog who barks at everyone is told that it's all just footsteps" {
   set_time_limit(120s)
   tab = meet_everyone()
   play(tab, :tuesday, _ => :bark)

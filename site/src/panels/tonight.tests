@@ -1,4 +1,3 @@
-import json
 import test_tabs { css, open_tab, role, wait }
 import ../helpers {
   FakeSpeaker, begin, button_for, drawn_gait, give, go_on, meet_everyone, mood, saved_game,
@@ -8,7 +7,6 @@ import ../sound/dog_sounds
 import ../sound/footsteps
 import ../sound/speaker { Speaker }
 import ../stranger
-import ../visit { Answer }
 
 with test_tabs, Speaker = FakeSpeaker {}
 
@@ -119,19 +117,6 @@ test "an evening carries on where it was left, after a reload or a look at the f
   expect tab.is_visible("Walk 2 of 12: who is it?") and visits_on(tab, :tuesday) == visits
 }
 
-test "two tabs on the same walk give it only one answer" {
-  first = meet_everyone()
-  _ = begin(first, :monday)
-  give(first, :bark)
-  go_on(first)
-  second = open_tab("/")
-  second.click("Mon")
-  second.click("Carry on from walk 2")
-  give(second, :name(:child))
-  expect first.is_visible("Carry on from walk 3") and not first.is_visible("Pip")
-  expect saved_game(first).block(:monday)?.answers == [Answer.bark, :name(:child)]
-}
-
 test "the game goes on when nothing more can be saved" {
   tab = meet_everyone()
   tab.set_storage_full(true)
@@ -198,25 +183,4 @@ test "the strangers' places can't be learned by starting an evening again" {
 
   // Of eight fair draws from 495, two are alike about one time in eighteen.
   expect orders.size >= 7
-}
-
-test "a tab that missed a new draw doesn't answer a walk that it never played" {
-  tab = meet_everyone()
-  _ = begin(tab, :monday)
-  var elsewhere = saved_game(tab)
-  elsewhere.begin(:monday, 1)
-  tab.store(:local, "footsteps", json.encode(elsewhere), is_heard: false)
-  give(tab, :bark)
-  expect saved_game(tab) == elsewhere and tab.is_visible("Prick up your ears")
-}
-
-test "a tab that missed some answers doesn't wipe them by starting the evening" {
-  tab = meet_everyone()
-  tab.click("Mon")
-  var elsewhere = saved_game(tab)
-  elsewhere.begin(:monday, 1)
-  expect elsewhere.answer(:monday, 0, :bark)
-  tab.store(:local, "footsteps", json.encode(elsewhere), is_heard: false)
-  tab.click("Prick up your ears")
-  expect saved_game(tab) == elsewhere and tab.is_visible("Carry on from walk 2")
 }

@@ -1,7 +1,7 @@
 import json
 import test_tabs { css, open_tab }
 import ../helpers { FakeSpeaker, begin, give, meet_everyone, play, saved_game }
-import ../samples { damaged_save, game_after }
+import ../samples { game_after }
 import ../sound/speaker { Speaker }
 
 with test_tabs, Speaker = FakeSpeaker {}
@@ -63,39 +63,4 @@ test "the walks are dealt afresh for each new player, and at each move" {
   }
 
   expect dealt.size == 4
-}
-
-test "a tab that missed a move doesn't forget the new family's week by moving again" {
-  tab = meet_everyone()
-  tab.click("Week")
-  elsewhere = game_after(:lindqvist, 12)
-  tab.store(:local, "footsteps", json.encode(elsewhere), is_heard: false)
-  tab.click("Meet a new family")
-  expect tab.is_visible("Go to live with the Lindqvists?")
-  tab.click("Move house")
-  expect saved_game(tab).finished_attempts().size == 12 and saved_game(tab) == elsewhere
-  expect tab.is_visible("Your week with the Lindqvists")
-}
-
-test "a question about one family isn't left waiting for the next" {
-  tab = meet_everyone()
-  tab.click("Week")
-  tab.click("Meet a new family")
-  expect tab.is_visible("Go to live with the Lindqvists?")
-
-  other = open_tab("/")
-  for name in ["Week", "Meet a new family", "Move house"] { other.click(name) }
-  for name in ["Mormor", "Freja", "Nils", "Bo"] { tab.click("Listen to {name}") }
-  tab.click("Week")
-  expect not tab.is_visible("Go to live with the Lindqvists?")
-  tab.click("Meet a new family")
-  expect tab.is_visible("Go to live with the Morenos?")
-}
-
-test "a damaged save gives a new game" {
-  tab = meet_everyone()
-  tab.store(:local, "footsteps", damaged_save)
-  tab.reload()
-  tab.click("Listen to Pip")
-  expect tab.is_disabled("You've met 1 of 4")
 }

@@ -1,4 +1,5 @@
 import ./gait { Gait }
+import ./link
 import ./report { Score }
 import ./samples {
   first_release_save, game_after, game_retrying, known_game_with, lesson_taken, old_mix_save,
@@ -22,6 +23,26 @@ test "no evening begins until the whole family has been met" {
   game.meet(:child)
   game.begin(:monday, 1)
   expect game.answer(:monday, 0, :bark)
+}
+
+test "the seed 7 always deals the same Okafors, and the same strangers on their Wednesday" {
+  var game = Game(:okafor, 7)
+  expect link.write(game.household) == "okafor-830000085195-610040125130-500080165065-720120045000"
+  for member in Member.all { game.meet(member) }
+  game.begin(:wednesday, 7)
+
+  var strangers = List<Text>()
+  for position, visit in game.block(:wednesday)?.visits else [] {
+    :stranger(Gait { pace, unevenness, roll, scuff }) = visit.walker else continue
+    strangers.push("{position + 1}: {pace}, {unevenness}, {roll}, {scuff}. {visit.setting.look()}")
+  }
+
+  expect strangers == [
+    "2: 830, 0, 155, 8. Heels on stone",
+    "7: 610, 118, 85, 195. Wellies on stone",
+    "9: 555, 120, 45, 108. Slippers on carpet",
+    "12: 720, 56, 140, 0. Slippers on stone",
+  ]
 }
 
 type Night = Evening where it is :monday | :friday

@@ -80,3 +80,24 @@ test "R replays both of a round's walks" {
   wait(20s)
   expect tab.is_visible("That was the second walk.")
 }
+
+test "R does nothing after an answer, and no key does anything where no walk is asked about" {
+  tab = meet_everyone()
+  _ = begin(tab, :monday)
+  wait(1s)
+  tab.press("b")
+  reaction = copy Speaker.heard
+  wait(1s)
+  tab.press("r")
+  expect Speaker.heard == reaction and tab.is_visible("Next walk")
+
+  before = tab.stored(:local, "footsteps")
+  for screen in ["Family", "Week", "Practice", "Mon"] {
+    tab.click(screen)
+    wait(1s)
+    for key in ["1", "b", "r", "n"] { tab.press(key) }
+    expect Speaker.heard.is_empty() and tab.stored(:local, "footsteps") == before
+  }
+
+  expect tab.is_visible("Carry on from walk 2")
+}

@@ -315,6 +315,22 @@ test "a link to the family that the dog lives with keeps her game" {
   expect tab.count(css("dialog")) == 0 and saved_game(tab) == played_game()
 }
 
+test "a lesson outlasts a link that's refused, and is dropped by a link to its own family" {
+  tab = open_with(known_game())
+  begin_lesson(tab, "pace")
+  play_rounds(tab, 2)
+  tab.visit("/{tanakas}")
+  wait(1s)
+  tab.click("Cancel")
+  expect tab.is_visible("Round 3 of 10: Medium")
+
+  tab.visit("/{okafors}")
+  wait(1s)
+  expect tab.is_visible("Meet the Okafors") and tab.is_visible("You already live with the Okafors.")
+  tab.click("Practice")
+  expect tab.count(css(".marks", text: "No score yet")) == 4
+}
+
 test "a stale tab asks about the game that's saved, whatever it was showing" {
   tab = open_tab(each("/", "/{tanakas}"[..]))
   tab.store(:local, "footsteps", json.encode(played_game()), is_heard: false)

@@ -217,3 +217,16 @@ test "leaving a lesson silences it and drops it" {
   begin_lesson(tab, "pace")
   expect tab.is_visible("Round 1 of 10: Easy")
 }
+
+test "a lesson can be left at once, but never by the second half of a double click" {
+  tab = open_with(known_game())
+  for name in ["Practice", "Practice pace"] { tab.click(name) }
+  if each(true, false) {
+    wait(2s)
+    tab.fire_event("Leave this lesson", "click", detail: "2")
+    expect tab.is_visible("Round 1 of 10: Easy")
+  }
+
+  tab.click("Leave this lesson")
+  expect tab.is_visible("Practice one thing")
+}

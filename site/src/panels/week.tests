@@ -25,6 +25,24 @@ test "the week adds up the finished evenings, and leaves out one that's under wa
   expect tab.is_visible("On to Tuesday evening")
 }
 
+test "an evening that's finished out of turn has its own tile, and each tile opens its evening" {
+  set_time_limit(120s)
+  tab = meet_everyone()
+  play(tab, :wednesday, visit => visit.right_answer())
+  tab.click("Family")
+  expect tab.is_visible("On to Monday evening")
+  tab.click("Week")
+  expect tab.texts(css(".evenings strong")) == ["–", "–", "12/12", "–", "–"]
+  expect tab.texts(css(".conditions dt"))
+    == ["Family in their own shoes", "Family in other shoes", "Strangers", "On carpet or stone"]
+
+  tab.click(css(".evenings button", showing: "Wed"))
+  expect tab.is_visible("Wednesday, walk by walk")
+  tab.click("Week")
+  tab.click(css(".evenings button", showing: "Thu"))
+  expect tab.is_visible("Shopping day") and tab.is_visible("Prick up your ears")
+}
+
 test "moving house asks first, and then starts again with people who haven't been met" {
   tab = meet_everyone()
   _ = begin(tab, :monday)

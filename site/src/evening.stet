@@ -1,5 +1,6 @@
 // The five evenings of the week, and who comes up the stairs on each.
 import random { Rng }
+import ./chance { pick }
 import ./gait { Gait, Trait }
 import ./household { Household, Member, owner_of }
 import ./setting { Bag, Floor, Setting, Shoes }
@@ -221,8 +222,4 @@ fn new_shoes(edit rng: Rng) -> Shoes {
   claim result is :clogs | :wellies
 
   pick(Shoes.all.filter(shoes => owner_of(shoes) is none), edit rng)
-}
-
-pub fn pick<T: Copy>(choices: [T], edit rng: Rng) -> T {
-  rng.choice(choices) else panic("there's always something to choose")
 }

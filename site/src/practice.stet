@@ -1,4 +1,5 @@
 // The lesson that's under way. Its rounds go through the same phases as an evening's walks.
+import ./chance { fresh_seed }
 import ./gait { Trait }
 import ./lesson { Lesson }
 import ./round { Place, Round }
@@ -20,7 +21,7 @@ const pause_between_walks = 500ms
 
 pub fn begin(quality: Trait) {
   session.open(:practice)
-  @current = Lesson(session.progress.household, quality, session.fresh_seed())
+  @current = Lesson(session.progress.household, quality, fresh_seed())
   ask()
 }
 

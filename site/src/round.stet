@@ -1,7 +1,8 @@
 // One round of a lesson: a member's walk and a stranger's, which differ in just one trait.
 import random { Rng }
 import ./block { Attempt }
-import ./evening { keeps_clues_apart, pick }
+import ./chance { pick }
+import ./evening { keeps_clues_apart }
 import ./gait { Gait, Trait }
 import ./household { Household, Member }
 import ./setting { Bag, Floor, Setting, Shoes }

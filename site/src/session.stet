@@ -4,6 +4,7 @@ import random
 import storage
 import widgets/toasts
 import ./block { Block }
+import ./chance { fresh_seed }
 import ./evening { Evening }
 import ./game { Game }
 import ./household { Household, Member }
@@ -115,8 +116,6 @@ pub fn record(lesson: Lesson) -> Bool {
 
   false
 }
-
-pub fn fresh_seed() -> u64 { Random.bytes(8).load_le64(0) }
 
 pub fn open(next: Screen) {
   switch_to(next)

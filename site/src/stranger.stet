@@ -30,12 +30,15 @@ pub spec fn is_apart_by(traits: Int, gait: Gait, household: Household) -> Bool {
     and any member in Member.all { clear_differences(gait, household.gait_of(member)) == traits }
 }
 
-// How many traits a stranger changes, and by at least how many half notches.
-pub table Likeness | changed_traits: Int | half_notches: Int {
-  distant          | 3                   | 2
-  similar          | 2                   | 3
-  close            | 1                   | 3
-  uncanny          | 1                   | 2
+// A changed trait is either borrowed from another member, or moved by at least so many half
+// notches.
+pub type Change = borrowed | moved(half_notches: Int)
+
+pub table Likeness | changed_traits: Int | change: Change {
+  distant          | 3                   | :borrowed
+  similar          | 2                   | :moved(3)
+  close            | 1                   | :moved(3)
+  uncanny          | 1                   | :moved(2)
 }
 
 // Copies `model`'s walk, and changes `tell` and as many of the traits after it as `likeness` asks.
@@ -51,14 +54,17 @@ pub fn invent(
   claim is_strange(result, household)
   claim is_apart_by(likeness.changed_traits, result, household)
 
-  if likeness == :distant { return patch_together(household, model, tell, edit rng) }
-  original = household.gait_of(model)
-  Gait {
-    pace: vary(original, :pace, tell, likeness, edit rng),
-    unevenness: vary(original, :unevenness, tell, likeness, edit rng),
-    roll: vary(original, :roll, tell, likeness, edit rng),
-    scuff: vary(original, :scuff, tell, likeness, edit rng),
+  :moved(half_notches) =
+    likeness.change else return patch_together(household, model, tell, edit rng)
+
+  var gait = household.gait_of(model)
+  for quality in Trait.all {
+    if (Int(quality) - Int(tell)).floor_mod(4) >= likeness.changed_traits { continue }
+    distance = quality.notch * half_notches / 2
+    gait = gait.changed(quality, move_away(quality, gait.get(quality), distance, edit rng))
   }
+
+  gait
 }
 
 // Takes one trait from each member, and so differs from each in the other three. Three traits that
@@ -66,7 +72,9 @@ pub fn invent(
 fn patch_together(household: Household, model: Member, tell: Trait, edit rng: Rng) -> Gait {
   claim every member in Member.all { clear_differences(result, household.gait_of(member)) == 3 }
 
-  lenders = line_up(model, (Int(tell) + 3) % 4, edit rng)
+  // The tell and the two traits after it change, which leaves the model the one before the tell.
+  kept = (Int(tell) - 1).floor_mod(4)
+  lenders = line_up(model, kept, edit rng)
   Gait {
     pace: household.gait_of(lenders[0]).pace,
     unevenness: household.gait_of(lenders[1]).unevenness,
@@ -88,12 +96,6 @@ fn line_up(model: Member, place: Int, edit rng: Rng) -> List<Member> {
   members
 }
 
-fn vary(original: Gait, quality: Trait, tell: Trait, likeness: Likeness, edit rng: Rng) -> Int {
-  value = original.get(quality)
-  if (Int(quality) - Int(tell)).floor_mod(4) >= likeness.changed_traits { return value }
-  move_away(quality, value, quality.notch * likeness.half_notches / 2, edit rng)
-}
-
 // Picks evenly among the trait's values that are at least `distance` from `value`.
 fn move_away(quality: Trait, value: Int, distance: Int, edit rng: Rng) -> Int {
   require quality.least <= value <= quality.most()
@@ -103,8 +105,8 @@ fn move_away(quality: Trait, value: Int, distance: Int, edit rng: Rng) -> Int {
 
   below = max(0, value - distance - quality.least + 1)
   above = max(0, quality.most() - value - distance + 1)
-  pick = rng.below(below + above)
-  if pick < below { quality.least + pick } else { quality.most() - (pick - below) }
+  drawn = rng.below(below + above)
+  if drawn < below { quality.least + drawn } else { quality.most() - (drawn - below) }
 }
 
 // In how many traits two walks differ at all.

@@ -3,8 +3,9 @@ import random { Rng }
 import ./chance { pick }
 import ./gait { Gait, Trait }
 import ./household { Household, Member, owner_of }
+import ./lookalike { is_good_guess }
 import ./setting { Bag, Floor, Setting, Shoes }
-import ./stranger { Likeness, is_apart_by, is_good_guess, is_strange }
+import ./stranger { Likeness, is_apart_by, is_strange }
 import ./visit { Visit }
 
 pub const family_count = 8
@@ -88,7 +89,7 @@ proof fn mix_settles_nothing(visits: [Visit], evening: Evening) {
 // like, is never also naming the shoes' owner.
 pub spec fn keeps_clues_apart(visit: Visit, household: Household) -> Bool {
   if visit.walker is :stranger(gait) {
-    visit.setting.shoes != stranger.resemblance(gait, household).member.usual_shoes
+    visit.setting.shoes != lookalike.resemblance(gait, household).member.usual_shoes
       and every member in Member.all {
         if is_good_guess(member, gait, household) { visit.setting.shoes != member.usual_shoes }
       }
@@ -196,11 +197,11 @@ fn disguised_stranger(
 ) -> (Gait, Shoes) {
   claim is_strange(result.0, household)
     and is_apart_by(likeness.changed_traits, result.0, household)
-  claim any owner in stranger.unlike_members(result.0, household) { result.1 == owner.usual_shoes }
+  claim any owner in lookalike.unlike_members(result.0, household) { result.1 == owner.usual_shoes }
 
   loop {
     gait = any_stranger(household, tell, likeness, edit rng)
-    owners = stranger.unlike_members(gait, household)
+    owners = lookalike.unlike_members(gait, household)
     if not owners.is_empty() { return (gait, pick(owners, edit rng).usual_shoes) }
   }
 }

@@ -129,7 +129,7 @@ test "no stranger wears the shoes of the member they walk most like" (evening: E
   household = Household(:okafor, edit rng)
   for visit in evening.draw_visits(household, edit rng) {
     :stranger(gait) = visit.walker else continue
-    expect owner_of(visit.setting.shoes) != stranger.resemblance(gait, household).member
+    expect owner_of(visit.setting.shoes) != lookalike.resemblance(gait, household).member
   }
 }
 

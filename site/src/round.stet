@@ -5,8 +5,9 @@ import ./chance { pick }
 import ./evening { keeps_clues_apart }
 import ./gait { Gait, Trait }
 import ./household { Household, Member }
+import ./lookalike { a_slight_change_leaves_one_good_guess, is_good_guess }
 import ./setting { Bag, Floor, Setting, Shoes }
-import ./stranger { a_slight_change_leaves_one_good_guess, is_good_guess, is_strange }
+import ./stranger { is_strange }
 import ./visit { Visit, Walker }
 
 pub table Level | label: Str | half_notches: Int {

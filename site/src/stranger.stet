@@ -1,8 +1,8 @@
-// Strangers' walks. Each is a family member's walk with something changed, so that no single trait
-// is enough to guard the door by.
+// Inventing strangers' walks. Each is a family member's walk with something changed, so that no
+// single trait is enough to guard the door by.
 import random { Rng }
 import ./gait { Gait, Trait }
-import ./household { Household, Member, members_differ_in_every_trait }
+import ./household { Household, Member }
 
 // The brief's rule, with its minimum amounts written out apart from the code that keeps it.
 pub spec fn is_strange(gait: Gait, household: Household) -> Bool {
@@ -107,118 +107,4 @@ fn move_away(quality: Trait, value: Int, distance: Int, edit rng: Rng) -> Int {
   above = max(0, quality.most() - value - distance + 1)
   drawn = rng.below(below + above)
   if drawn < below { quality.least + drawn } else { quality.most() - (drawn - below) }
-}
-
-// In how many traits two walks differ at all.
-spec fn differences(a: Gait, b: Gait) -> Int {
-  (if a.pace != b.pace { 1 } else { 0 })
-    + (if a.unevenness != b.unevenness { 1 } else { 0 })
-    + (if a.roll != b.roll { 1 } else { 0 })
-    + (if a.scuff != b.scuff { 1 } else { 0 })
-}
-
-// The four differences added up exactly. A minimum difference in any trait comes to 5,720.
-spec fn distance(a: Gait, b: Gait) -> Int {
-  52 * (a.pace - b.pace).abs()
-    + 143 * (a.unevenness - b.unevenness).abs()
-    + 143 * (a.roll - b.roll).abs()
-    + 88 * (a.scuff - b.scuff).abs()
-}
-
-// The rhythm alone could lead to naming this member: nobody is nearer, or two of the times are
-// exactly theirs.
-pub spec fn is_good_guess(member: Member, gait: Gait, household: Household) -> Bool {
-  own = household.gait_of(member)
-  differences(gait, own) <= 2 or every other in Member.all {
-    distance(gait, own) <= distance(gait, household.gait_of(other))
-  }
-}
-
-// The member that a stranger is most easily taken for, and the trait that best gives them away.
-pub data Resemblance { member: Member, tell: Trait, is_more: Bool }
-
-pub fn resemblance(gait: Gait, household: Household) -> Resemblance {
-  // Someone who walks just like a member, except for one thing, is put down to that member.
-  claim every member: Member {
-    if differences(gait, household.gait_of(member)) == 1 { result.member == member }
-  }
-
-  // What's said to give a stranger away is large enough to hear, and is the way that it's said to
-  // be.
-  spec gap = gait.get(result.tell) - household.gait_of(result.member).get(result.tell)
-  claim if is_strange(gait, household) {
-    if result.is_more { gap >= result.tell.notch } else { -gap >= result.tell.notch }
-  }
-
-  member = Member.all.min_by(each => remoteness(gait, household.gait_of(each)))
-    else panic("a household has members")
-
-  prove every model in Member.all {
-    model == member or differences(gait, household.gait_of(model)) != 1
-  } by {
-    a_near_copy_is_nearest(gait, household, model, member)
-  }
-
-  closest = household.gait_of(member)
-  tell = Trait.all.max_by(quality => percent_of_notch(gait, closest, quality))
-    else panic("a walk has traits")
-  Resemblance { member, tell, is_more: gait.get(tell) > closest.get(tell) }
-}
-
-// The members that nobody would take this stranger for by rhythm. There may be none.
-pub fn unlike_members(gait: Gait, household: Household) -> List<Member> {
-  claim every member in result {
-    not is_good_guess(member, gait, household) and member != resemblance(gait, household).member
-  }
-
-  (least, _, _) = remoteness(gait, household.gait_of(resemblance(gait, household).member))
-  Member.all.filter(member => {
-    (total, changed_traits, _) = remoteness(gait, household.gait_of(member))
-    total > least + rounding_error and changed_traits > 2
-  })
-}
-
-// Each trait's percentage is rounded down, so the totals of two members who tie can be this far
-// apart.
-const rounding_error = 3
-
-// Adds up the differences. A tie goes to the member who differs in fewer traits, and then to the
-// quicker walker. If it went to the first, strangers would shun her shoes.
-fn remoteness(gait: Gait, own: Gait) -> (Int, Int, Int) {
-  claim 5720 * result.0 <= 100 * distance(gait, own) < 5720 * (result.0 + rounding_error + 1)
-  claim result.1 == differences(gait, own)
-
-  (
-    Trait.all.sum(quality => percent_of_notch(gait, own, quality)),
-    Trait.all.count(quality => gait.get(quality) != own.get(quality)),
-    own.pace,
-  )
-}
-
-proof fn a_near_copy_is_nearest(gait: Gait, household: Household, model: Member, other: Member) {
-  spec own = household.gait_of(model)
-  claim if model != other and differences(gait, own) == 1 {
-    remoteness(gait, own) < remoteness(gait, household.gait_of(other))
-  }
-
-  if model != other { members_differ_in_every_trait(household, model, other) }
-}
-
-// Everyone else is at least three minimum differences away, and has at most one of the times.
-pub proof fn a_slight_change_leaves_one_good_guess(
-  gait: Gait,
-  household: Household,
-  model: Member,
-  other: Member,
-) {
-  spec own = household.gait_of(model)
-  claim if model != other and differences(gait, own) == 1 and distance(gait, own) < 3 * 5720 {
-    not is_good_guess(other, gait, household)
-  }
-
-  if model != other { members_differ_in_every_trait(household, model, other) }
-}
-
-fn percent_of_notch(a: Gait, b: Gait, quality: Trait) -> Int {
-  100 * (a.get(quality) - b.get(quality)).abs() / quality.notch
 }

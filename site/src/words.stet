@@ -3,8 +3,8 @@ import ./block { Attempt }
 import ./evening { Evening }
 import ./gait { Gait, Trait }
 import ./household { Household, owner_of }
+import ./lookalike
 import ./round { Round }
-import ./stranger
 import ./visit { Answer, Visit }
 
 table words_for(quality: Trait) -> [Str; 4] {
@@ -68,7 +68,7 @@ pub fn footwear(visit: Visit, household: Household) -> Text {
 }
 
 pub fn giveaway(gait: Gait, household: Household) -> Text {
-  like = stranger.resemblance(gait, household)
+  like = lookalike.resemblance(gait, household)
   "They walk most like {household.name_of(like.member)}, but {contrast(like.tell, like.is_more)}."
 }
 

@@ -5,13 +5,13 @@ import ../block { Attempt, Block }
 import ../household { Household, Member }
 import ../keys
 import ../lesson { Lesson }
+import ../lookalike
 import ../picture/person { Portrait }
 import ../picture/trace { Signature }
 import ../practice
 import ../report
 import ../round { Place }
 import ../session
-import ../stranger
 import ../visit { Visit }
 import ../words
 
@@ -84,7 +84,10 @@ view Onward(label: Str, on.go) {
 // by mistake.
 fn lookalikes(attempt: Attempt, home: Household) -> List<Member> {
   var found = List<Member>()
-  if attempt.visit.walker is :stranger(gait) { found.push(stranger.resemblance(gait, home).member) }
+  if attempt.visit.walker is :stranger(gait) {
+    found.push(lookalike.resemblance(gait, home).member)
+  }
+
   if attempt.answer is :name(named) and not attempt.is_right() and not found.has(named) {
     found.push(named)
   }

@@ -3,10 +3,10 @@ import ../helpers {
   FakeSpeaker, begin, button_for, drawn_gait, give, go_on, meet_everyone, mood, saved_game,
   visits_on, who_shows,
 }
+import ../lookalike
 import ../sound/dog_sounds
 import ../sound/footsteps
 import ../sound/speaker { Speaker }
-import ../stranger
 
 with test_tabs, Speaker = FakeSpeaker {}
 
@@ -69,7 +69,7 @@ test "a mistake is named, and the two walks can be compared in the same shoes" {
       expect tab.has_text(css(".outcome"), "fooled") == (visit.setting.shoes == :heels)
       if visit.walker is :stranger(gait) {
         expect tab.has_text(css(".outcome"), words.giveaway(gait, household))
-        closest = household.gait_of(stranger.resemblance(gait, household).member)
+        closest = household.gait_of(lookalike.resemblance(gait, household).member)
         expect drawn_gait(tab, ".walk:nth-child(2) .signature") == closest
       }
 

@@ -1,5 +1,6 @@
 // The lesson that's under way. Its rounds go through the same phases as an evening's walks.
 import ./chance { fresh_seed }
+import ./double_clicks { is_settling }
 import ./gait { Trait }
 import ./lesson { Lesson }
 import ./round { Place, Round }
@@ -74,7 +75,7 @@ pub fn hear_member() {
 
 pub fn answer(chosen: Place) {
   :listening(position) = session.phase else return
-  if session.is_settling { return }
+  if is_settling() { return }
   var taking = @current else return
   attempt = (taking.waiting else return).attempt(chosen)
   taking.answer(chosen)
@@ -89,5 +90,13 @@ pub fn answer(chosen: Place) {
 }
 
 pub fn go_on() {
-  if session.phase is :revealed(_) and not session.is_settling { ask() }
+  if session.phase is :revealed(_) and not is_settling() { ask() }
+}
+
+pub fn try_again(quality: Trait) {
+  if not is_settling() { begin(quality) }
+}
+
+pub fn back_to_all_lessons() {
+  if not is_settling() { session.open(:practice) }
 }

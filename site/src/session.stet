@@ -5,6 +5,7 @@ import storage
 import widgets/toasts
 import ./block { Block }
 import ./chance { fresh_seed }
+import ./double_clicks { is_settling }
 import ./evening { Evening }
 import ./game { Game }
 import ./household { Household, Member }
@@ -193,7 +194,7 @@ pub fn begin(evening: Evening) {
 }
 
 pub fn try_again(evening: Evening) {
-  if not settle.running { begin(evening) }
+  if not is_settling() { begin(evening) }
 }
 
 pub fn give_up(evening: Evening) {
@@ -202,7 +203,7 @@ pub fn give_up(evening: Evening) {
   if not save(next) { return }
 
   // The results take this button's place with no change of phase.
-  settle()
+  double_clicks.settle()
   scroll.to_results()
 }
 
@@ -216,7 +217,7 @@ pub fn listen(evening: Evening) {
 
 pub fn answer(evening: Evening, given: Answer) {
   :listening(position) = @phase else return
-  if settle.running { return }
+  if is_settling() { return }
   var next = copy @progress
   if not next.answer(evening, position, given) { panic("the walk that's playing is waiting") }
   if not save(next) { return }
@@ -227,26 +228,16 @@ pub fn answer(evening: Evening, given: Answer) {
 }
 
 pub fn go_on(evening: Evening) {
-  if @phase is :revealed(_) and not settle.running { listen(evening) }
+  if @phase is :revealed(_) and not is_settling() { listen(evening) }
 }
 
 pub fn enter(next: Phase) {
   if next == @phase { return }
   @phase = next
-  settle()
+  double_clicks.settle()
   match next {
     :listening(_) => scroll.to_question()
     :revealed(_) => scroll.to_outcome()
     :resting => {}
   }
 }
-
-// New buttons appear under the pointer with each phase. While this runs, the second half of a
-// double click can't press them.
-action settle() {
-  restart if running
-
-  await sleep(450ms)
-}
-
-pub live is_settling = settle.running

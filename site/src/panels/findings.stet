@@ -1,5 +1,6 @@
 // What some answers show: the verdict, what slipped past, the evidence, and the scores.
 import ../block { Attempt }
+import ../double_clicks { is_second_half }
 import ../gait { Trait }
 import ../household { Household }
 import ../practice
@@ -62,7 +63,7 @@ view Slips(attempts: [Attempt], household: Household) {
       weakest = slips.most_missed(attempts, household)
 
       // This can appear under the second half of a double click on the way here.
-      <button on.click={if event.click_count < 2 { practice.begin(weakest) }}>
+      <button on.click={if not is_second_half(event) { practice.begin(weakest) }}>
         {words.lesson_button(weakest)}
       </button>
     }

@@ -1,6 +1,7 @@
 // Practice: the four lessons, a question and an outcome for each round, and then the score.
 import icons { Icon }
 import widgets/shortcuts { KeyCaps }
+import ../double_clicks { is_second_half }
 import ../gait { Trait }
 import ../household { Household }
 import ../keys
@@ -81,7 +82,7 @@ view Heading(lesson: Lesson, position: Int, round: Round) {
     <button
       class="ghost small"
       aria-label="Leave this lesson"
-      on.click={if event.click_count < 2 { session.open(:practice) }}
+      on.click={if not is_second_half(event) { session.open(:practice) }}
     >
       "Leave"
     </button>
@@ -151,11 +152,7 @@ view Ending(lesson: Lesson) {
     }
   </ol>
   <div class="onward">
-    <button class="large" on.click={if not session.is_settling { practice.begin(lesson.quality) }}>
-      "Try it again"
-    </button>
-    <button class="primary large" on.click={if not session.is_settling { session.open(:practice) }}>
-      "All lessons"
-    </button>
+    <button class="large" on.click={practice.try_again(lesson.quality)}>"Try it again"</button>
+    <button class="primary large" on.click={practice.back_to_all_lessons()}>"All lessons"</button>
   </div>
 }

@@ -2,6 +2,7 @@
 import icons { Icon }
 import widgets/shortcuts { KeyCaps }
 import ../block { Block }
+import ../double_clicks { is_second_half }
 import ../evening { Evening, stranger_count, visit_count }
 import ../household { Household, Member }
 import ../keys
@@ -80,7 +81,7 @@ view Introduction(evening: Evening, answered: Int) {
   <div class="onward">
     if session.progress.is_retrying(evening) {
       // On a phone, this can appear under the second half of a double tap on the way here.
-      <button class="large" on.click={if event.click_count < 2 { session.give_up(evening) }}>
+      <button class="large" on.click={if not is_second_half(event) { session.give_up(evening) }}>
         "Give up this try"
       </button>
     }

@@ -6,6 +6,7 @@ import widgets/toasts
 import ./evening { Evening }
 import ./game { has_same_evenings, keeps_bests, keeps_results }
 import ./keys
+import ./moving
 import ./panels/lessons { Lessons }
 import ./panels/meet { Meet }
 import ./panels/sound_strip { SoundStrip }
@@ -24,7 +25,7 @@ const config = site.Config { base: "./" }
 with Speaker = BrowserSpeaker {}, Copier = BrowserCopier {}
 
 // The dog never leaves a family, and her week with them, without being asked.
-claim before session.move_house(_) { dialog.confirm returned true }
+claim before moving.move_house(_) { dialog.confirm returned true }
 
 // On a first visit she has none to leave, so a link needn't ask.
 claim before session.save(next) {

@@ -5,6 +5,7 @@ import ./household { Member }
 import ./practice
 import ./round { Place }
 import ./session
+import ./vigil
 import ./visit { Answer }
 
 type Move = give(Answer) | hear_again | go_on
@@ -68,8 +69,8 @@ fn press_in_lesson(event: KeyEvent) {
 
 fn press_in_evening(event: KeyEvent, evening: Evening) {
   match @listener.press(event, @commands) else return {
-    :give(answer) => session.answer(evening, answer)
-    :hear_again => session.listen(evening)
-    :go_on => session.go_on(evening)
+    :give(answer) => vigil.answer(evening, answer)
+    :hear_again => vigil.listen(evening)
+    :go_on => vigil.go_on(evening)
   }
 }

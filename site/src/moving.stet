@@ -1,7 +1,16 @@
-// The question that comes before leaving a family, whether for the next one or for a link's.
+// Leaving a family, for the next one or for a link's, and the question that comes first.
+import random
 import widgets/dialog
+import ./chance { fresh_seed }
+import ./game { Game }
 import ./household { Household }
 import ./session
+
+// Deals the next family in the usual order.
+pub fn next_household() -> Household {
+  var rng = random.new(fresh_seed())
+  Household(session.progress.household.family.next(), edit rng)
+}
 
 pub action ask_to_move(next: Household) {
   restart if running
@@ -19,8 +28,13 @@ pub action ask_to_move(next: Household) {
     accept: "Move house",
     is_destructive: true,
   ) {
-    session.move_house(next)
+    move_house(next)
   }
+}
+
+// Forgets everything, and starts again with this family.
+pub fn move_house(household: Household) {
+  if session.save(Game.living_with(household)) { session.open(:meet) }
 }
 
 // The question is about the game as it was when it was asked, so it goes if another tab changes

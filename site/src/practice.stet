@@ -67,9 +67,11 @@ pub fn hear(place: Place) {
 
 // Plays the round's member as they usually sound, with the light on.
 pub fn hear_member() {
-  member = @current?.waiting?.member else return
+  taking = @current else return
+  member = taking.waiting?.member else return
+  setting = Setting { shoes: member.usual_shoes }
   hear_both.stop()
-  session.watch(Visit { walker: :member(member), setting: Setting { shoes: member.usual_shoes } })
+  stage.watch(Visit { walker: :member(member), setting }, taking.household)
   if stage.shows_sound { scroll.to_drawing() }
 }
 
@@ -85,7 +87,7 @@ pub fn answer(chosen: Place) {
   // The light comes on over the walker who was chosen, whichever was heard last.
   hear_both.stop()
   session.enter(:revealed(position))
-  session.watch(attempt.visit)
+  stage.watch(attempt.visit, taking.household)
   stage.light_up(attempt.reaction())
 }
 

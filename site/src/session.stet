@@ -1,20 +1,16 @@
 // The saved game, and where the player is in it.
 import json
-import random
 import storage
-import widgets/toasts
-import ./block { Block }
 import ./chance { fresh_seed }
-import ./double_clicks { is_settling }
+import ./double_clicks
 import ./evening { Evening }
 import ./game { Game }
-import ./household { Household, Member }
+import ./household { Household }
 import ./lesson { Lesson }
 import ./practice
 import ./scroll
-import ./setting { Setting }
-import ./stage { Show }
-import ./visit { Answer, Visit }
+import ./stage
+import ./warning
 
 pub type Screen = meet | evening(Evening) | week | practice
 
@@ -36,16 +32,6 @@ pub live progress = @saved.value
 // The browser has no game, so the family on the screen is one that a reload would deal again.
 pub live is_first_visit = @saved.found is none and @progress.is_untouched()
 
-// The finished evening whose results are on the screen, if any are.
-pub live results: Block? = if @screen is :evening(evening)
-    and @phase == :resting
-    and @progress.block(evening) is some(block)
-    and block.is_finished() {
-  block
-} else {
-  none
-}
-
 const unreadable_message = "Your saved game couldn't be read, so this is a new one."
 
 // A toast that has a button goes when its task stops, which is once the new game has been saved.
@@ -55,19 +41,12 @@ task tell_of_unreadable_save {
   // A tab that's open when the save is damaged keeps the game that it had.
   if @saved.found is not none { return }
 
-  await warn(unreadable_message)
-}
-
-// The warning stays until it's dismissed, or its caller is stopped.
-pub fn warn(message: Str) {
-  // A screen reader announces what's added to the list of toasts, and not what it came with.
-  await sleep(250ms)
-  _ = await toasts.show_with_button(message, "OK", kind: :warning, duration: 0s)
+  await warning.show(unreadable_message)
 }
 
 // A tab that the browser has frozen misses what other tabs save. If this one has, it shows their
 // game in place of saving over it, and this returns false.
-fn save(next: Game) -> Bool {
+pub fn save(next: Game) -> Bool {
   seen = copy @progress
   is_saved = @saved.change(it => {
     if it != seen { return false }
@@ -136,17 +115,6 @@ fn switch_to(next: Screen) {
   stage.clear()
 }
 
-// Deals the next family in the usual order.
-pub fn next_household() -> Household {
-  var rng = random.new(fresh_seed())
-  Household(@progress.household.family.next(), edit rng)
-}
-
-// Forgets everything, and starts again with this family.
-pub fn move_house(household: Household) {
-  if save(Game.living_with(household)) { open(:meet) }
-}
-
 // Saves a browser's first game, with this family. It returns false if there's a game already.
 pub fn start_with(household: Household) -> Bool {
   was_unreadable = @saved.is_unreadable
@@ -174,61 +142,7 @@ pub fn keep_family() -> Household {
 action tell_of_replaced_save() {
   restart if running
 
-  await warn(unreadable_message)
-}
-
-pub fn meet(member: Member, setting: Setting) {
-  var next = copy @progress
-  next.meet(member)
-  if next == @progress or save(next) { watch(Visit { walker: :member(member), setting }) }
-}
-
-// Plays a visit with the light on.
-pub fn watch(visit: Visit) { stage.play(Show { visit, household: @progress.household }) }
-
-// Starts the evening with new visits.
-pub fn begin(evening: Evening) {
-  var next = copy @progress
-  next.begin(evening, fresh_seed())
-  if save(next) { listen(evening) }
-}
-
-pub fn try_again(evening: Evening) {
-  if not is_settling() { begin(evening) }
-}
-
-pub fn give_up(evening: Evening) {
-  var next = copy @progress
-  next.give_up(evening)
-  if not save(next) { return }
-
-  // The results take this button's place with no change of phase.
-  double_clicks.settle()
-  scroll.to_results()
-}
-
-// Plays the visit that's waiting in the dark, or shows the results if there's none left.
-pub fn listen(evening: Evening) {
-  block = @progress.block(evening) else return
-  visit = block.visits.get(block.answers.size) else return open_results(:evening(evening))
-  enter(:listening(block.answers.size))
-  stage.play(Show { visit, household: block.household, is_lit: false })
-}
-
-pub fn answer(evening: Evening, given: Answer) {
-  :listening(position) = @phase else return
-  if is_settling() { return }
-  var next = copy @progress
-  if not next.answer(evening, position, given) { panic("the walk that's playing is waiting") }
-  if not save(next) { return }
-
-  block = @progress.block(evening) else return
-  enter(:revealed(position))
-  stage.light_up(block.attempts()[position].reaction())
-}
-
-pub fn go_on(evening: Evening) {
-  if @phase is :revealed(_) and not is_settling() { listen(evening) }
+  await warning.show(unreadable_message)
 }
 
 pub fn enter(next: Phase) {

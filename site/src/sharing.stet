@@ -5,6 +5,7 @@ import ./household { Household }
 import ./link
 import ./moving
 import ./session
+import ./warning
 
 // The clipboard is behind a port, so that a test can refuse to copy.
 pub port Copier {
@@ -40,7 +41,7 @@ task open_links {
 action follow(extra: Text) {
   restart if running
 
-  household = link.parse(extra) else return await session.warn("That link couldn't be read.")
+  household = link.parse(extra) else return await warning.show("That link couldn't be read.")
   Window.scroll("html", 0, 0)
 
   // What a link does depends on the game that's saved, which a frozen tab may have missed.

@@ -61,6 +61,9 @@ pub fn play(take next: Show) {
   if next.is_lit and @has_no_sound and not was_warned { scroll.to_warning() }
 }
 
+// Plays a visit with the light on.
+pub fn watch(visit: Visit, household: Household) { play(Show { visit, household }) }
+
 // Turns the light on, with the walker already at the door.
 pub fn light_up(felt: Reaction) {
   shown = @show else return

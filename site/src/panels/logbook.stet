@@ -6,7 +6,7 @@ import ../block { Attempt, Block }
 import ../household { Household }
 import ../picture/trace { Signature }
 import ../report
-import ../session
+import ../stage
 import ../words
 
 data Entry { number: Int, walker: Text, wearing: Text, answer: Text, outcome: Text }
@@ -50,7 +50,7 @@ pub view Logbook(block: Block) {
           "number" => <button
             class="ghost small"
             aria-label="Hear walk {entry.number}"
-            on.click={session.watch(attempt.visit)}
+            on.click={stage.watch(attempt.visit, block.household)}
           >
             <Icon name={icons.play}/>"{entry.number}"
           </button>

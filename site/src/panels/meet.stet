@@ -2,6 +2,7 @@
 import icons { Icon }
 import widgets/toasts
 import ../household { Household, Member }
+import ../meeting
 import ../picture/person { Portrait, ShoeIcon }
 import ../session
 import ../sharing { Copier }
@@ -15,7 +16,7 @@ pub view Meet(household: Household) {
 
   fn call(member: Member) {
     @last_called = member
-    session.meet(member, @choice.setting_for(member))
+    meeting.meet(member, @choice.setting_for(member))
   }
 
   <section class="panel">

@@ -11,7 +11,8 @@ import ../picture/trace { Signature }
 import ../practice
 import ../report
 import ../round { Place }
-import ../session
+import ../stage
+import ../vigil
 import ../visit { Visit }
 import ../words
 
@@ -41,7 +42,7 @@ pub view Outcome(block: Block, position: Int) {
   </div>
   <Onward
     label={if block.is_finished() { "See what you learned" } else { "Next walk" }}
-    on.go={session.go_on(block.evening)}
+    on.go={vigil.go_on(block.evening)}
   />
 }
 
@@ -98,7 +99,11 @@ fn lookalikes(attempt: Attempt, home: Household) -> List<Member> {
 view Walk(visit: Visit, household: Household, note: Str) {
   live name = words.name_in(visit.right_answer(), household)
 
-  <button class="plain tile walk" aria-label="{@name}, {note}" on.click={session.watch(visit)}>
+  <button
+    class="plain tile walk"
+    aria-label="{@name}, {note}"
+    on.click={stage.watch(visit, household)}
+  >
     <Portrait walker={visit.walker} family={household.family}/>
     <span class="about">
       <span><strong>{@name}</strong>" " <small>{note}</small></span>

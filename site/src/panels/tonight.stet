@@ -8,6 +8,7 @@ import ../household { Household, Member }
 import ../keys
 import ../picture/person { Portrait }
 import ../session
+import ../vigil
 import ../words
 import ./findings { Findings }
 import ./logbook { Logbook }
@@ -15,7 +16,7 @@ import ./outcome { Outcome }
 import ./pawprints { Pawprints }
 
 pub view Tonight(evening: Evening) {
-  if session.results is some(block) {
+  if vigil.results is some(block) {
     <Results block={block}/>
     <Logbook block={block}/>
   } else {
@@ -34,7 +35,7 @@ view Results(block: Block) {
     <Heading evening={block.evening}/>
     <Findings attempts={block.attempts()} household={block.household}/>
     <div class="onward">
-      <button class="large" on.click={session.try_again(block.evening)}>"Try it again"</button>
+      <button class="large" on.click={vigil.try_again(block.evening)}>"Try it again"</button>
       if block.evening.next() is some(next) {
         <button class="primary large" on.click={session.open(:evening(next))}>
           "On to {next.day}"
@@ -81,14 +82,14 @@ view Introduction(evening: Evening, answered: Int) {
   <div class="onward">
     if session.progress.is_retrying(evening) {
       // On a phone, this can appear under the second half of a double tap on the way here.
-      <button class="large" on.click={if not is_second_half(event) { session.give_up(evening) }}>
+      <button class="large" on.click={if not is_second_half(event) { vigil.give_up(evening) }}>
         "Give up this try"
       </button>
     }
     if answered == 0 {
-      <button class="primary large" on.click={session.begin(evening)}>"Prick up your ears"</button>
+      <button class="primary large" on.click={vigil.begin(evening)}>"Prick up your ears"</button>
     } else {
-      <button class="primary large" on.click={session.listen(evening)}>
+      <button class="primary large" on.click={vigil.listen(evening)}>
         "Carry on from walk {answered + 1}"
       </button>
     }
@@ -98,7 +99,7 @@ view Introduction(evening: Evening, answered: Int) {
 view Question(evening: Evening, household: Household, position: Int) {
   <div class="asking">
     <h3>"Walk {position + 1} of {visit_count}: who is it?"</h3>
-    <button class="ghost" aria-label="Hear it again" autofocus on.click={session.listen(evening)}>
+    <button class="ghost" aria-label="Hear it again" autofocus on.click={vigil.listen(evening)}>
       <Icon name={icons.rotate_ccw}/>"Hear it again"<KeyCaps keys={keys.again_key}/>
     </button>
   </div>
@@ -107,7 +108,7 @@ view Question(evening: Evening, household: Household, position: Int) {
       <button
         class="plain tile answer"
         aria-label={household.name_of(member)}
-        on.click={session.answer(evening, :name(member))}
+        on.click={vigil.answer(evening, :name(member))}
       >
         <Portrait walker={:member(member)} family={household.family}/>
         {household.name_of(member)}
@@ -117,7 +118,7 @@ view Question(evening: Evening, household: Household, position: Int) {
     <button
       class="plain tile answer bark"
       aria-label="Bark at a stranger"
-      on.click={session.answer(evening, :bark)}
+      on.click={vigil.answer(evening, :bark)}
     >
       <Icon name={icons.dog}/>"Bark! It's a stranger"<KeyCaps keys={keys.key_for(:bark)}/>
     </button>

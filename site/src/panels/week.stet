@@ -21,7 +21,7 @@ pub view Week(game: Game) {
     } else {
       <Findings attempts={@attempts} household={game.household}/>
     }
-    <button on.click={moving.ask_to_move(session.next_household())}>"Meet a new family"</button>
+    <button on.click={moving.ask_to_move(moving.next_household())}>"Meet a new family"</button>
   </section>
 }
 

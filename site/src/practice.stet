@@ -1,4 +1,4 @@
-// The lesson that's under way. Its rounds go through the same phases as an evening's walks.
+// A lesson's play. Its rounds go through the same phases as an evening's walks.
 import ./chance { fresh_seed }
 import ./double_clicks { is_settling }
 import ./gait { Trait }
@@ -7,33 +7,22 @@ import ./round { Place, Round }
 import ./scroll
 import ./session
 import ./setting { Setting }
-import ./sound/footsteps { walk_length }
 import ./stage { Show }
 import ./visit { Visit }
-
-pub var current: Lesson? = none
 
 // Which of the round's two walks is on the stairs, if either is.
 pub live playing: Place? =
   Place.all.first_where(place => stage.show is some(show) and show == in_the_dark(place))
 
-// Long enough that the second walk isn't taken for more of the first.
-const pause_between_walks = 500ms
-
 pub fn begin(quality: Trait) {
   session.open(:practice)
-  @current = Lesson(session.progress.household, quality, fresh_seed())
+  session.set_lesson(Lesson(session.progress.household, quality, fresh_seed()))
   ask()
-}
-
-pub fn leave() {
-  hear_both.stop()
-  @current = none
 }
 
 // Plays the round that's waiting, or shows the score if there's none left.
 fn ask() {
-  taking = @current else return
+  taking = session.lesson else return
   if taking.is_finished() {
     session.enter(:resting)
     stage.clear()
@@ -45,32 +34,28 @@ fn ask() {
 }
 
 fn in_the_dark(place: Place) -> Show? {
-  taking = try @current
+  taking = try session.lesson
   asked = try taking.waiting
   Show { visit: asked.visit(place), household: taking.household, is_lit: false }
 }
 
-pub action hear_both() {
-  restart if running
-
+pub fn hear_both() {
   first = in_the_dark(:first) else return
-  stage.play(first)
-  length = walk_length(first.visit.walker.gait(first.household))
-  await sleep(Duration.from_ms(length) + pause_between_walks)
-  stage.play(in_the_dark(:second) else return)
+  second = in_the_dark(:second) else return
+  stage.play_pair(first, second)
 }
 
 pub fn hear(place: Place) {
-  hear_both.stop()
+  stage.play_pair.stop()
   stage.play(in_the_dark(place) else return)
 }
 
 // Plays the round's member as they usually sound, with the light on.
 pub fn hear_member() {
-  taking = @current else return
+  taking = session.lesson else return
   member = taking.waiting?.member else return
   setting = Setting { shoes: member.usual_shoes }
-  hear_both.stop()
+  stage.play_pair.stop()
   stage.watch(Visit { walker: :member(member), setting }, taking.household)
   if stage.shows_sound { scroll.to_drawing() }
 }
@@ -78,17 +63,30 @@ pub fn hear_member() {
 pub fn answer(chosen: Place) {
   :listening(position) = session.phase else return
   if is_settling() { return }
-  var taking = @current else return
+  var taking = session.lesson else return
   attempt = (taking.waiting else return).attempt(chosen)
   taking.answer(chosen)
-  if taking.is_finished() and not session.record(taking) { return }
-  @current = taking
+  if taking.is_finished() and not record(taking) { return }
+  session.set_lesson(taking)
 
   // The light comes on over the walker who was chosen, whichever was heard last.
-  hear_both.stop()
+  stage.play_pair.stop()
   session.enter(:revealed(position))
   stage.watch(attempt.visit, taking.household)
   stage.light_up(attempt.reaction())
+}
+
+// Saves a finished lesson's score, or returns false. In a stale tab the first save is refused, and
+// leaves the tab with the newer game. The score is then added to that, unless the other tab has
+// moved house and so ended the lesson.
+fn record(finished: Lesson) -> Bool {
+  save_score(finished) or (session.lesson is not none and save_score(finished))
+}
+
+fn save_score(finished: Lesson) -> Bool {
+  var next = copy session.progress
+  next.record(finished)
+  session.save(next)
 }
 
 pub fn go_on() {

@@ -7,7 +7,6 @@ import ./evening { Evening }
 import ./game { Game }
 import ./household { Household }
 import ./lesson { Lesson }
-import ./practice
 import ./scroll
 import ./stage
 import ./warning
@@ -19,6 +18,9 @@ pub type Phase = resting | listening(Int) | revealed(Int)
 
 pub var screen = Screen.meet
 pub var phase = Phase.resting
+
+// The lesson that's under way. It's kept here since it isn't saved, and ends with its screen.
+pub var lesson: Lesson? = none
 
 const save_key = "footsteps"
 
@@ -79,22 +81,9 @@ pub fn read_again() { @saved.read_again() }
 
 // A lesson takes nothing from the game but its household, so it goes on for as long as that stays.
 fn catch_up() {
-  if practice.current?.household != @progress.household or not @progress.has_met_everyone() {
+  if @lesson?.household != @progress.household or not @progress.has_met_everyone() {
     switch_to(@screen)
   }
-}
-
-// Saves a finished lesson's score, or returns false. A tab that was stale has caught up by its
-// second try, and so adds the score to the newer game, unless that has ended the lesson.
-pub fn record(lesson: Lesson) -> Bool {
-  for _ in 0..2 {
-    var next = copy @progress
-    next.record(lesson)
-    if save(next) { return true }
-    if practice.current is none { break }
-  }
-
-  false
 }
 
 pub fn open(next: Screen) {
@@ -111,7 +100,7 @@ pub fn open_results(next: Screen) {
 fn switch_to(next: Screen) {
   @screen = if @progress.has_met_everyone() { next } else { :meet }
   enter(:resting)
-  practice.leave()
+  @lesson = none
   stage.clear()
 }
 
@@ -144,6 +133,8 @@ action tell_of_replaced_save() {
 
   await warning.show(unreadable_message)
 }
+
+pub fn set_lesson(take next: Lesson) { @lesson = next }
 
 pub fn enter(next: Phase) {
   if next == @phase { return }

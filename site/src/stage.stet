@@ -61,6 +61,19 @@ pub fn play(take next: Show) {
   if next.is_lit and @has_no_sound and not was_warned { scroll.to_warning() }
 }
 
+// Long enough that the second walk isn't taken for more of the first.
+const pause_between_walks = 500ms
+
+// Plays one walk and then the other. Stop this before playing anything in their place.
+pub action play_pair(first: Show, second: Show) {
+  restart if running
+
+  play(first)
+  length = walk_length(first.visit.walker.gait(first.household))
+  await sleep(Duration.from_ms(length) + pause_between_walks)
+  play(second)
+}
+
 // Plays a visit with the light on.
 pub fn watch(visit: Visit, household: Household) { play(Show { visit, household }) }
 
@@ -75,6 +88,7 @@ pub fn light_up(felt: Reaction) {
 }
 
 pub fn clear() {
+  play_pair.stop()
   walk.stop()
   Speaker.hush()
   @show = none

@@ -17,7 +17,7 @@ import ./pawprints { Pawprints }
 
 pub view Lessons() {
   <section class="panel">
-    if practice.current is some(lesson) {
+    if session.lesson is some(lesson) {
       match session.phase {
         :listening(position) => {
           round = lesson.waiting else return

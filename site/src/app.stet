@@ -13,7 +13,8 @@ import ./panels/sound_strip { SoundStrip }
 import ./panels/tonight { Tonight }
 import ./panels/week { Week }
 import ./picture/scene { Scene }
-import ./session { Screen }
+import ./saved
+import ./screens { Screen }
 import ./sharing { BrowserCopier, Copier }
 import ./sound/footsteps
 import ./sound/speaker { BrowserSpeaker, Speaker }
@@ -28,38 +29,39 @@ with Speaker = BrowserSpeaker {}, Copier = BrowserCopier {}
 claim before moving.move_house(_) { dialog.confirm returned true }
 
 // On a first visit she has none to leave, so a link needn't ask.
-claim before session.save(next) {
-  next.household == session.progress.household
-    or session.is_first_visit
-    or dialog.confirm returned true
+claim before saved.save(next) {
+  next.household == saved.game.household or saved.is_first_visit or dialog.confirm returned true
 }
 
 // Nor does she lose a finished evening, except by finishing it again.
-claim before session.save(next) {
-  keeps_results(session.progress, next) or dialog.confirm returned true
+claim before saved.save(next) {
+  keeps_results(saved.game, next) or dialog.confirm returned true
 }
 
 // Nor a best score, and no save changes both a lesson's scores and an evening.
-claim before session.save(next) {
-  keeps_bests(session.progress, next) or dialog.confirm returned true
+claim before saved.save(next) {
+  keeps_bests(saved.game, next) or dialog.confirm returned true
 }
 
-claim before session.save(next) {
-  next.marks == session.progress.marks
-    or has_same_evenings(session.progress, next)
+claim before saved.save(next) {
+  next.marks == saved.game.marks
+    or has_same_evenings(saved.game, next)
     or dialog.confirm returned true
 }
 
 // Life with another family starts with nobody met, and with no evenings or scores.
-claim before session.save(next) {
-  next.household == session.progress.household or next.is_untouched()
+claim before saved.save(next) {
+  next.household == saved.game.household or next.is_untouched()
 }
 
 // Nothing goes around those, or around the check for a stale tab.
-claim never uses Storage.set except [session.save, stage.show_sound]
+claim never uses Storage.set except [saved.save, stage.show_sound]
 
 // Every walk that's heard goes through stage.play, and so has its claims.
 claim never uses footsteps.render except [stage.play]
+
+// Only Family is open until the whole family has been met.
+tested claim screens.current == :meet or saved.game.has_met_everyone()
 
 view Page() {
   <div class="app dark" on.keydown={keys.press(event)}>
@@ -70,10 +72,10 @@ view Page() {
           <Scene/>
           <SoundStrip/>
         </div>
-        match session.screen {
-          :meet => <Meet household={session.progress.household}/>
+        match screens.current {
+          :meet => <Meet household={saved.game.household}/>
           :evening(evening) => <Tonight evening={evening}/>
-          :week => <Week game={session.progress}/>
+          :week => <Week game={saved.game}/>
           :practice => <Lessons/>
         }
       </tabs.Panel>
@@ -84,22 +86,22 @@ view Page() {
 }
 
 view ScreenTabs() {
-  live screens =
+  live all_screens =
     [Screen.meet] + Evening.all.map(evening => Screen.evening(evening)) + [Screen.week, :practice]
 
   // Every tab but the first is shut until the whole family has been met.
   live shut = List.filled_by(
-    if session.progress.has_met_everyone() { 0 } else { @screens.size - 1 },
+    if saved.game.has_met_everyone() { 0 } else { @all_screens.size - 1 },
     i => i + 1,
   )
 
   <tabs.Tabs
     id="screens"
     aria-label="The week"
-    items={@screens}
-    selected={session.screen}
+    items={@all_screens}
+    selected={screens.current}
     disabled={@shut}
-    on.select={session.open(value)}
+    on.select={screens.open(value)}
   >
     view label(screen) {
       match screen {

@@ -35,6 +35,23 @@ test "other shoes, another floor and a bag change the noise and leave the rhythm
   expect tab.is_visible("Heels on stone, with a bag of bottles")
 }
 
+test "no arrow key opens another screen until the whole family has been met"
+    with test_tabs, Speaker = FakeSpeaker {} {
+  tab = open_tab("/")
+  for name in ["Nana Bea", "Ada", "Otis"] { tab.click("Listen to {name}") }
+  for key in ["right", "left", "end"] {
+    tab.press_in("Family", key)
+    tab.press("enter")
+  }
+
+  expect tab.is_visible("Meet the Okafors") and tab.is_disabled("Week")
+
+  tab.click("Listen to Pip")
+  tab.press_in("Family", "right")
+  tab.press("enter")
+  expect tab.is_visible("A quiet night")
+}
+
 test "a browser that has no sound says so"
     with test_tabs, Speaker = FakeSpeaker { is_broken: true } {
   tab = open_tab("/")

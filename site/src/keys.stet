@@ -4,7 +4,7 @@ import ./evening { Evening }
 import ./household { Member }
 import ./practice
 import ./round { Place }
-import ./session
+import ./screens
 import ./vigil
 import ./visit { Answer }
 
@@ -27,7 +27,7 @@ pub table key_to_choose(place: Place) -> Keys {
 pub const again_key: Keys = "r"
 pub const next_key: Keys = "n"
 
-live commands: List<Command<Move>> = match session.phase {
+live commands: List<Command<Move>> = match screens.phase {
   :resting => []
   :listening(_) => Member.all.map(member => answering(:name(member)))
     + [answering(:bark), Command { id: Move.hear_again, label: "Hear it again", keys: again_key }]
@@ -38,7 +38,7 @@ fn answering(answer: Answer) -> Command<Move> {
   Command { id: :give(answer), label: "Answer", keys: key_for(answer) }
 }
 
-live lesson_commands: List<Command<LessonMove>> = match session.phase {
+live lesson_commands: List<Command<LessonMove>> = match screens.phase {
   :resting => []
   :listening(_) => Place.all.map(choosing)
     + [Command { id: LessonMove.hear_both, label: "Replay both", keys: again_key }]
@@ -52,7 +52,7 @@ fn choosing(place: Place) -> Command<LessonMove> {
 var listener = shortcuts.Listener()
 
 pub fn press(event: KeyEvent) {
-  match session.screen {
+  match screens.current {
     :evening(evening) => press_in_evening(event, evening)
     :practice => press_in_lesson(event)
     :meet | :week => {}

@@ -4,18 +4,19 @@ import widgets/dialog
 import ./chance { fresh_seed }
 import ./game { Game }
 import ./household { Household }
-import ./session
+import ./saved
+import ./screens
 
 // Deals the next family in the usual order.
 pub fn next_household() -> Household {
   var rng = random.new(fresh_seed())
-  Household(session.progress.household.family.next(), edit rng)
+  Household(saved.game.household.family.next(), edit rng)
 }
 
 pub action ask_to_move(next: Household) {
   restart if running
 
-  news = if next.family == session.progress.household.family {
+  news = if next.family == saved.game.household.family {
     "They have the same names as your family, but they walk differently."
   } else {
     ""
@@ -34,13 +35,13 @@ pub action ask_to_move(next: Household) {
 
 // Forgets everything, and starts again with this family.
 pub fn move_house(household: Household) {
-  if session.save(Game.living_with(household)) { session.open(:meet) }
+  if saved.save(Game.living_with(household)) { screens.open(:meet) }
 }
 
 // The question is about the game as it was when it was asked, so it goes if another tab changes
 // that.
 task withdraw_question {
-  restart on session.progress
+  restart on saved.game
 
   ask_to_move.stop()
 }

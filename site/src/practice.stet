@@ -4,8 +4,9 @@ import ./double_clicks { is_settling }
 import ./gait { Trait }
 import ./lesson { Lesson }
 import ./round { Place, Round }
+import ./saved
+import ./screens
 import ./scroll
-import ./session
 import ./setting { Setting }
 import ./stage { Show }
 import ./visit { Visit }
@@ -15,26 +16,26 @@ pub live playing: Place? =
   Place.all.first_where(place => stage.show is some(show) and show == in_the_dark(place))
 
 pub fn begin(quality: Trait) {
-  session.open(:practice)
-  session.set_lesson(Lesson(session.progress.household, quality, fresh_seed()))
+  screens.open(:practice)
+  screens.set_lesson(Lesson(saved.game.household, quality, fresh_seed()))
   ask()
 }
 
 // Plays the round that's waiting, or shows the score if there's none left.
 fn ask() {
-  taking = session.lesson else return
+  taking = screens.lesson else return
   if taking.is_finished() {
-    session.enter(:resting)
+    screens.enter(:resting)
     stage.clear()
     scroll.to_results()
   } else {
-    session.enter(:listening(taking.turns.size))
+    screens.enter(:listening(taking.turns.size))
     hear_both()
   }
 }
 
 fn in_the_dark(place: Place) -> Show? {
-  taking = try session.lesson
+  taking = try screens.lesson
   asked = try taking.waiting
   Show { visit: asked.visit(place), household: taking.household, is_lit: false }
 }
@@ -52,7 +53,7 @@ pub fn hear(place: Place) {
 
 // Plays the round's member as they usually sound, with the light on.
 pub fn hear_member() {
-  taking = session.lesson else return
+  taking = screens.lesson else return
   member = taking.waiting?.member else return
   setting = Setting { shoes: member.usual_shoes }
   stage.play_pair.stop()
@@ -61,17 +62,17 @@ pub fn hear_member() {
 }
 
 pub fn answer(chosen: Place) {
-  :listening(position) = session.phase else return
+  :listening(position) = screens.phase else return
   if is_settling() { return }
-  var taking = session.lesson else return
+  var taking = screens.lesson else return
   attempt = (taking.waiting else return).attempt(chosen)
   taking.answer(chosen)
   if taking.is_finished() and not record(taking) { return }
-  session.set_lesson(taking)
+  screens.set_lesson(taking)
 
   // The light comes on over the walker who was chosen, whichever was heard last.
   stage.play_pair.stop()
-  session.enter(:revealed(position))
+  screens.enter(:revealed(position))
   stage.watch(attempt.visit, taking.household)
   stage.light_up(attempt.reaction())
 }
@@ -80,17 +81,17 @@ pub fn answer(chosen: Place) {
 // leaves the tab with the newer game. The score is then added to that, unless the other tab has
 // moved house and so ended the lesson.
 fn record(finished: Lesson) -> Bool {
-  save_score(finished) or (session.lesson is not none and save_score(finished))
+  save_score(finished) or (screens.lesson is not none and save_score(finished))
 }
 
 fn save_score(finished: Lesson) -> Bool {
-  var next = copy session.progress
+  var next = copy saved.game
   next.record(finished)
-  session.save(next)
+  saved.save(next)
 }
 
 pub fn go_on() {
-  if session.phase is :revealed(_) and not is_settling() { ask() }
+  if screens.phase is :revealed(_) and not is_settling() { ask() }
 }
 
 pub fn try_again(quality: Trait) {
@@ -98,5 +99,5 @@ pub fn try_again(quality: Trait) {
 }
 
 pub fn back_to_all_lessons() {
-  if not is_settling() { session.open(:practice) }
+  if not is_settling() { screens.open(:practice) }
 }

@@ -4,7 +4,8 @@ import widgets/toasts
 import ./household { Household }
 import ./link
 import ./moving
-import ./session
+import ./saved
+import ./screens
 import ./warning
 
 // The clipboard is behind a port, so that a test can refuse to copy.
@@ -45,13 +46,13 @@ action follow(extra: Text) {
   Window.scroll("html", 0, 0)
 
   // What a link does depends on the game that's saved, which a frozen tab may have missed.
-  session.read_again()
-  if session.start_with(household) { return }
+  saved.read_again()
+  if saved.start_with(household) { return }
 
   // A toast has to come after the page is drawn, and a question after the game has last changed.
   await sleep(250ms)
-  if household == session.progress.household {
-    session.open(:meet)
+  if household == saved.game.household {
+    screens.open(:meet)
     toasts.show("You already live with {household.family.title}.")
   } else {
     moving.ask_to_move(household)

@@ -3,15 +3,16 @@ import ./block { Block }
 import ./chance { fresh_seed }
 import ./double_clicks { is_settling }
 import ./evening { Evening }
+import ./saved
+import ./screens
 import ./scroll
-import ./session
 import ./stage { Show }
 import ./visit { Answer }
 
 // The finished evening whose results are on the screen, if any are.
-pub live results: Block? = if session.screen is :evening(evening)
-    and session.phase == :resting
-    and session.progress.block(evening) is some(block)
+pub live results: Block? = if screens.current is :evening(evening)
+    and screens.phase == :resting
+    and saved.game.block(evening) is some(block)
     and block.is_finished() {
   block
 } else {
@@ -20,9 +21,9 @@ pub live results: Block? = if session.screen is :evening(evening)
 
 // Starts the evening with new visits.
 pub fn begin(evening: Evening) {
-  var next = copy session.progress
+  var next = copy saved.game
   next.begin(evening, fresh_seed())
-  if session.save(next) { listen(evening) }
+  if saved.save(next) { listen(evening) }
 }
 
 pub fn try_again(evening: Evening) {
@@ -30,9 +31,9 @@ pub fn try_again(evening: Evening) {
 }
 
 pub fn give_up(evening: Evening) {
-  var next = copy session.progress
+  var next = copy saved.game
   next.give_up(evening)
-  if not session.save(next) { return }
+  if not saved.save(next) { return }
 
   // The results take this button's place with no change of phase.
   double_clicks.settle()
@@ -41,24 +42,24 @@ pub fn give_up(evening: Evening) {
 
 // Plays the visit that's waiting in the dark, or shows the results if there's none left.
 pub fn listen(evening: Evening) {
-  block = session.progress.block(evening) else return
-  visit = block.visits.get(block.answers.size) else return session.open_results(:evening(evening))
-  session.enter(:listening(block.answers.size))
+  block = saved.game.block(evening) else return
+  visit = block.visits.get(block.answers.size) else return screens.open_results(:evening(evening))
+  screens.enter(:listening(block.answers.size))
   stage.play(Show { visit, household: block.household, is_lit: false })
 }
 
 pub fn answer(evening: Evening, given: Answer) {
-  :listening(position) = session.phase else return
+  :listening(position) = screens.phase else return
   if is_settling() { return }
-  var next = copy session.progress
+  var next = copy saved.game
   if not next.answer(evening, position, given) { panic("the walk that's playing is waiting") }
-  if not session.save(next) { return }
+  if not saved.save(next) { return }
 
-  block = session.progress.block(evening) else return
-  session.enter(:revealed(position))
+  block = saved.game.block(evening) else return
+  screens.enter(:revealed(position))
   stage.light_up(block.attempts()[position].reaction())
 }
 
 pub fn go_on(evening: Evening) {
-  if session.phase is :revealed(_) and not is_settling() { listen(evening) }
+  if screens.phase is :revealed(_) and not is_settling() { listen(evening) }
 }

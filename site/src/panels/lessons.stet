@@ -9,7 +9,8 @@ import ../lesson { Lesson, is_pass, pass_mark, round_count, top_score }
 import ../picture/person { Portrait }
 import ../practice
 import ../round { Place, Round }
-import ../session
+import ../saved
+import ../screens
 import ../stage
 import ../words
 import ./outcome { RoundOutcome }
@@ -17,8 +18,8 @@ import ./pawprints { Pawprints }
 
 pub view Lessons() {
   <section class="panel">
-    if session.lesson is some(lesson) {
-      match session.phase {
+    if screens.lesson is some(lesson) {
+      match screens.phase {
         :listening(position) => {
           round = lesson.waiting else return
           <Heading lesson={lesson} position={position} round={round}/>
@@ -61,7 +62,7 @@ view LessonButton(quality: Trait) {
       <strong>{quality.label}</strong>
       <small>{words.listen_for(quality)}</small>
       <span class="marks">
-        if session.progress.marks.get(quality) is some(marks) {
+        if saved.game.marks.get(quality) is some(marks) {
           "Latest {marks.latest}, best {marks.best}"
           if is_pass(marks.best) { " " <span class="badge success">"Passed"</span> }
         } else {
@@ -82,7 +83,7 @@ view Heading(lesson: Lesson, position: Int, round: Round) {
     <button
       class="ghost small"
       aria-label="Leave this lesson"
-      on.click={if not is_second_half(event) { session.open(:practice) }}
+      on.click={if not is_second_half(event) { screens.open(:practice) }}
     >
       "Leave"
     </button>

@@ -4,7 +4,8 @@ import widgets/toasts
 import ../household { Household, Member }
 import ../meeting
 import ../picture/person { Portrait, ShoeIcon }
-import ../session
+import ../saved
+import ../screens
 import ../sharing { Copier }
 import ../stage
 import ../words
@@ -44,21 +45,21 @@ pub view Meet(household: Household) {
 }
 
 view WayOn() {
-  if not session.progress.has_met_everyone() {
-    <button class="large" disabled>"You've met {session.progress.met.size} of 4"</button>
-  } else if session.progress.first_unfinished() is some(evening) {
-    <button class="primary large" on.click={session.open(:evening(evening))}>
+  if not saved.game.has_met_everyone() {
+    <button class="large" disabled>"You've met {saved.game.met.size} of 4"</button>
+  } else if saved.game.first_unfinished() is some(evening) {
+    <button class="primary large" on.click={screens.open(:evening(evening))}>
       "On to {evening.day} evening"
     </button>
   } else {
-    <button class="primary large" on.click={session.open_results(:week)}>
+    <button class="primary large" on.click={screens.open_results(:week)}>
       "See the whole week"
     </button>
   }
 }
 
 view CopyLink(household: Household) {
-  claim never uses Storage except [session.keep_family]
+  claim never uses Storage except [saved.keep_family]
 
   // The link, if the browser wouldn't copy it, and the family that it leads to.
   var refused: (Text, Household)? = none
@@ -66,7 +67,7 @@ view CopyLink(household: Household) {
   action copy_link() {
     skip if running
 
-    sent = session.keep_family()
+    sent = saved.keep_family()
     address = sharing.link_to(sent)
     if await Copier.put(address) is :copied {
       @refused = none
@@ -100,7 +101,7 @@ view MemberButton(household: Household, member: Member, on.call) {
       <span class="name">
         <strong>{household.name_of(member)}</strong>
         <ShoeIcon shoes={member.usual_shoes}/>
-        if not session.progress.met.has(member) { <span class="badge primary">"Not met yet"</span> }
+        if not saved.game.met.has(member) { <span class="badge primary">"Not met yet"</span> }
       </span>
       <small>{words.describe(household.gait_of(member))}</small>
     </span>

@@ -1,14 +1,14 @@
 // The strip under the scene. It draws the sound that's being heard, or says what to listen for.
 import ../gait { Trait }
 import ../picture/trace { Legend, Trace }
-import ../session
+import ../screens
 import ../stage { Show }
 
 pub view SoundStrip() {
   <section
     class="strip"
-    class.can-wait={session.screen != :meet and not stage.shows_sound}
-    class.by-eye={session.phase is :listening(_) and stage.shows_sound}
+    class.can-wait={screens.current != :meet and not stage.shows_sound}
+    class.by-eye={screens.phase is :listening(_) and stage.shows_sound}
     aria-label="The sound"
   >
     if stage.show is some(show) {

@@ -7,7 +7,8 @@ import ../evening { Evening, stranger_count, visit_count }
 import ../household { Household, Member }
 import ../keys
 import ../picture/person { Portrait }
-import ../session
+import ../saved
+import ../screens
 import ../vigil
 import ../words
 import ./findings { Findings }
@@ -37,11 +38,11 @@ view Results(block: Block) {
     <div class="onward">
       <button class="large" on.click={vigil.try_again(block.evening)}>"Try it again"</button>
       if block.evening.next() is some(next) {
-        <button class="primary large" on.click={session.open(:evening(next))}>
+        <button class="primary large" on.click={screens.open(:evening(next))}>
           "On to {next.day}"
         </button>
       } else {
-        <button class="primary large" on.click={session.open_results(:week)}>
+        <button class="primary large" on.click={screens.open_results(:week)}>
           "See the whole week"
         </button>
       }
@@ -52,13 +53,13 @@ view Results(block: Block) {
 view Vigil(evening: Evening) {
   <section class="panel">
     <Heading evening={evening}/>
-    if session.progress.block(evening) is some(block) {
+    if saved.game.block(evening) is some(block) {
       <Pawprints
         label="Tonight's walks"
         outcomes={block.attempts().map(attempt => attempt.is_right())}
         total={visit_count}
       />
-      match session.phase {
+      match screens.phase {
         :resting => <Introduction evening={evening} answered={block.answers.size}/>
         :listening(position) => <Question
           evening={evening}
@@ -80,7 +81,7 @@ view Introduction(evening: Evening, answered: Int) {
     "Thump your tail for family, by name, and bark at anyone else."
   </p>
   <div class="onward">
-    if session.progress.is_retrying(evening) {
+    if saved.game.is_retrying(evening) {
       // On a phone, this can appear under the second half of a double tap on the way here.
       <button class="large" on.click={if not is_second_half(event) { vigil.give_up(evening) }}>
         "Give up this try"

@@ -3,7 +3,7 @@ import ../evening { Evening }
 import ../game { Game }
 import ../moving
 import ../report
-import ../session
+import ../screens
 import ./findings { Findings }
 
 pub view Week(game: Game) {
@@ -26,7 +26,7 @@ pub view Week(game: Game) {
 }
 
 view EveningButton(game: Game, evening: Evening) {
-  <button class="plain tile" on.click={session.open(:evening(evening))}>
+  <button class="plain tile" on.click={screens.open(:evening(evening))}>
     <small>"{evening.day.first_bytes(3)} "</small>
     if game.finished_block(evening) is some(block) {
       score = report.score(block.attempts())

@@ -1,6 +1,6 @@
 // The whole picture, drawn from what's on the stage.
 import ../gait { Gait }
-import ../session
+import ../screens
 import ../stage
 import ../vigil
 import ./dog { Dog, Mood }
@@ -11,7 +11,7 @@ import ./stairs { spot }
 
 pub view Scene() {
   live is_lit =
-    stage.show?.is_lit else (session.screen is not :evening(_) or vigil.results is not none)
+    stage.show?.is_lit else (screens.current is not :evening(_) or vigil.results is not none)
   live is_door_open = stage.reaction is some(:thump | :puzzled | :sheepish)
   live mood = if stage.reaction is some(felt) {
     Mood.reacting(felt)

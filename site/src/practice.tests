@@ -3,9 +3,9 @@ import json
 import test_tabs { BrowserTab, css, open_tab, wait }
 import ./game { Game, Marks }
 import ./helpers {
-  FakeSpeaker, answer_round, begin_lesson, open_with, play, play_rounds, saved_game,
+  FakeSpeaker, answer_round, begin_lesson, members_place, open_with, play, play_rounds, saved_game,
 }
-import ./samples { game_after, known_game, lesson_taken }
+import ./samples { damaged_save, game_after, known_game, lesson_taken }
 import ./sound/speaker { Speaker }
 
 with test_tabs, Speaker = FakeSpeaker {}
@@ -121,4 +121,16 @@ test "a lesson ends as usual when nothing more can be saved" {
   tab.set_storage_full(true)
   play_rounds(tab, 1)
   expect tab.is_visible("You scored 6 of 6.")
+}
+
+test "a lesson that repeats its last score saves the game again, over a save that's been damaged" {
+  set_time_limit(120s)
+  var game = known_game()
+  game.record(lesson_taken(game, :pace, []))
+  tab = at_the_tenth_round(game)
+  right = members_place(tab)
+  wait(500ms)
+  tab.store(:local, "footsteps", damaged_save)
+  tab.click("The {right.name}")
+  expect saved_game(tab) == game and tab.stored(:local, "footsteps.unread") == damaged_save
 }

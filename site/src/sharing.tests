@@ -205,6 +205,14 @@ test "a link's family is kept before anyone is met, and gives the same link agai
   expect tab.is_visible("Meet the Morenos") and copy_link(tab) == "/{morenos}"
 }
 
+test "a link to the family that a first visit shows saves it" {
+  tab = open_tab("/")
+  own = copy_link(tab)
+  tab.store(:local, "footsteps", none)
+  tab.visit(own)
+  expect "/#{link.write(saved_game(tab).household)}" == own
+}
+
 test "a link can be pasted into an open tab, and Back doesn't open it again" {
   (tab, other) = (open_tab("/"), open_tab("/"))
   tab.visit("/{tanakas}")

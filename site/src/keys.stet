@@ -1,6 +1,5 @@
 // The keyboard's way through an evening or a lesson.
 import widgets/shortcuts { Command, Keys }
-import ./evening { Evening }
 import ./household { Member }
 import ./practice
 import ./round { Place }
@@ -8,8 +7,7 @@ import ./screens
 import ./vigil
 import ./visit { Answer }
 
-type Move = give(Answer) | hear_again | go_on
-type LessonMove = choose(Place) | hear_both | go_on
+type Move = give(Answer) | choose(Place) | hear_again | go_on
 
 pub table key_for(answer: Answer) -> Keys {
   :name(:gran)   => "1"
@@ -27,50 +25,36 @@ pub table key_to_choose(place: Place) -> Keys {
 pub const again_key: Keys = "r"
 pub const next_key: Keys = "n"
 
+// The keys that work now.
 live commands: List<Command<Move>> = match screens.phase {
   :resting => []
-  :listening(_) => Member.all.map(member => answering(:name(member)))
-    + [answering(:bark), Command { id: Move.hear_again, label: "Hear it again", keys: again_key }]
-  :revealed(_) => [Command { id: Move.go_on, label: "Next walk", keys: next_key }]
+  :listening(_) =>
+    @answers + [Command { id: Move.hear_again, label: "Hear it again", keys: again_key }]
+  :revealed(_) => [Command { id: Move.go_on, label: "Go on", keys: next_key }]
 }
 
-fn answering(answer: Answer) -> Command<Move> {
-  Command { id: :give(answer), label: "Answer", keys: key_for(answer) }
+live answers: List<Command<Move>> = if screens.current == :practice {
+  Place.all.map(place => answering(:choose(place), key_to_choose(place)))
+} else {
+  choices = Member.all.map(member => Answer.name(member)) + [:bark]
+  choices.map(answer => answering(:give(answer), key_for(answer)))
 }
 
-live lesson_commands: List<Command<LessonMove>> = match screens.phase {
-  :resting => []
-  :listening(_) => Place.all.map(choosing)
-    + [Command { id: LessonMove.hear_both, label: "Replay both", keys: again_key }]
-  :revealed(_) => [Command { id: LessonMove.go_on, label: "Next round", keys: next_key }]
-}
-
-fn choosing(place: Place) -> Command<LessonMove> {
-  Command { id: :choose(place), label: "Answer", keys: key_to_choose(place) }
+fn answering(move: Move, keys: Keys) -> Command<Move> {
+  Command { id: move, label: "Answer", keys }
 }
 
 var listener = shortcuts.Listener()
 
 pub fn press(event: KeyEvent) {
-  match screens.current {
-    :evening(evening) => press_in_evening(event, evening)
-    :practice => press_in_lesson(event)
-    :meet | :week => {}
-  }
-}
-
-fn press_in_lesson(event: KeyEvent) {
-  match @listener.press(event, @lesson_commands) else return {
-    :choose(place) => practice.answer(place)
-    :hear_both => practice.hear_both()
-    :go_on => practice.go_on()
-  }
-}
-
-fn press_in_evening(event: KeyEvent, evening: Evening) {
-  match @listener.press(event, @commands) else return {
-    :give(answer) => vigil.answer(evening, answer)
-    :hear_again => vigil.listen(evening)
-    :go_on => vigil.go_on(evening)
+  move = @listener.press(event, @commands) else return
+  match (screens.current, move) {
+    (:evening(evening), :give(answer)) => vigil.answer(evening, answer)
+    (:evening(evening), :hear_again) => vigil.listen(evening)
+    (:evening(evening), :go_on) => vigil.go_on(evening)
+    (:practice, :choose(place)) => practice.answer(place)
+    (:practice, :hear_again) => practice.hear_both()
+    (:practice, :go_on) => practice.go_on()
+    else => panic("only an evening or a lesson has keys, and each has its own answers")
   }
 }

@@ -5,6 +5,7 @@ import ./helpers {
   visits_on,
 }
 import ./sound/speaker { Speaker }
+import ./evening { Evening }
 
 with test_tabs, Speaker = FakeSpeaker {}
 

@@ -20,64 +20,76 @@ pub view Outcome(block: Block, position: Int) {
   attempt = block.attempts().get(position) else return
   (visit, home) = (attempt.visit, block.household)
 
-  <div id="outcome" class="outcome" role="status">
-    <h3 class={if attempt.is_right() { "right" } else { "wrong" }}>
-      {words.outcome(attempt, home)}
-    </h3>
-    <p class="note">
+  <Frame
+    attempt={attempt}
+    household={home}
+    onward={if block.is_finished() { "See what you learned" } else { "Next walk" }}
+    on.go={vigil.go_on(block.evening)}
+  >
+    view explanation() {
       "In {words.footwear(visit, home)}. "
       if report.clue_followed(attempt) == report.Clue.shoes { "The shoes fooled you. " }
       if visit.walker is :stranger(gait) { {words.giveaway(gait, home)} }
-    </p>
-  </div>
-  <div class="walks">
-    <Walk visit={visit} household={home} note="on the stairs just now"/>
-    for member in lookalikes(attempt, home) {
-      <Walk
-        visit={Visit { ..visit, walker: :member(member) }}
-        household={home}
-        note="in the same shoes"
-      />
     }
-  </div>
-  <Onward
-    label={if block.is_finished() { "See what you learned" } else { "Next walk" }}
-    on.go={vigil.go_on(block.evening)}
-  />
+    view walks() {
+      <Walk visit={visit} household={home} note="on the stairs just now"/>
+      for member in lookalikes(attempt, home) {
+        <Walk
+          visit={Visit { ..visit, walker: :member(member) }}
+          household={home}
+          note="in the same shoes"
+        />
+      }
+    }
+  </Frame>
 }
 
 pub view RoundOutcome(lesson: Lesson, position: Int) {
   turn = lesson.turns.get(position) else return
   (round, home) = (turn.round, lesson.household)
 
-  <div id="outcome" class="outcome" role="status">
-    <h3 class={if turn.is_right() { "right" } else { "wrong" }}>
-      {words.outcome(round.attempt(turn.chosen), home)}
-    </h3>
-    <p class="note">
-      "{words.which_was_which(round, home)} {words.difference(round, lesson.quality, home)}"
-    </p>
-  </div>
-  <div class="walks">
-    for place in Place.all {
-      <Walk visit={round.visit(place)} household={home} note="the {place.name} walk"/>
-    }
-  </div>
-  <Onward
-    label={if lesson.is_finished() { "See your score" } else { "Next round" }}
+  <Frame
+    attempt={round.attempt(turn.chosen)}
+    household={home}
+    onward={if lesson.is_finished() { "See your score" } else { "Next round" }}
     on.go={practice.go_on()}
-  />
+  >
+    view explanation() {
+      "{words.which_was_which(round, home)} {words.difference(round, lesson.quality, home)}"
+    }
+    view walks() {
+      for place in Place.all {
+        <Walk visit={round.visit(place)} household={home} note="the {place.name} walk"/>
+      }
+    }
+  </Frame>
 }
 
-view Onward(label: Str, on.go) {
+// The id "outcome" is what scroll.to_outcome brings into view, and what a screen reader reads with
+// the button that goes on.
+view Frame(
+  attempt: Attempt,
+  household: Household,
+  explanation: view(),
+  walks: view(),
+  onward: Str,
+  on.go,
+) {
+  <div id="outcome" class="outcome" role="status">
+    <h3 class={if attempt.is_right() { "right" } else { "wrong" }}>
+      {words.outcome(attempt, household)}
+    </h3>
+    <p class="note">explanation()</p>
+  </div>
+  <div class="walks">walks()</div>
   <button
     class="primary large"
-    aria-label={label}
+    aria-label={onward}
     aria-describedby="outcome"
     autofocus
     on.click={on.go()}
   >
-    {label} <KeyCaps keys={keys.next_key}/>
+    {onward} <KeyCaps keys={keys.next_key}/>
   </button>
 }
 

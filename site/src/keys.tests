@@ -1,11 +1,11 @@
 import test_tabs { css, wait }
+import ./evening { Evening }
 import ./game { Marks }
 import ./helpers {
   FakeSpeaker, begin, begin_lesson, give, go_on, meet_everyone, members_place, play, saved_game,
   visits_on,
 }
 import ./sound/speaker { Speaker }
-import ./evening { Evening }
 
 with test_tabs, Speaker = FakeSpeaker {}
 

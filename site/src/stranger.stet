@@ -54,14 +54,25 @@ pub fn invent(
   claim is_strange(result, household)
   claim is_apart_by(likeness.changed_traits, result, household)
 
-  :moved(half_notches) =
-    likeness.change else return patch_together(household, model, tell, edit rng)
+  match likeness.change {
+    :borrowed => patch_together(household, model, tell, edit rng)
+    :moved(half_notches) =>
+      vary(household.gait_of(model), tell, likeness.changed_traits, half_notches, edit rng)
+  }
+}
 
-  var gait = household.gait_of(model)
+fn vary(
+  original: Gait,
+  tell: Trait,
+  changed_traits: Int,
+  half_notches: Int,
+  edit rng: Rng,
+) -> Gait {
+  var gait = original
   for quality in Trait.all {
-    if (Int(quality) - Int(tell)).floor_mod(4) >= likeness.changed_traits { continue }
+    if (Int(quality) - Int(tell)).floor_mod(4) >= changed_traits { continue }
     distance = quality.notch * half_notches / 2
-    gait = gait.changed(quality, move_away(quality, gait.get(quality), distance, edit rng))
+    gait = gait.changed(quality, move_away(quality, original.get(quality), distance, edit rng))
   }
 
   gait

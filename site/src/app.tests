@@ -1,8 +1,41 @@
 import test_tabs { css, open_tab, role, wait }
-import ./helpers { FakeSpeaker, begin, begin_lesson, drawn_gait, meet_everyone, mood, who_shows }
+import ./helpers {
+  FakeSpeaker, begin, begin_lesson, drawn_gait, give, meet_everyone, mood, visits_on, who_shows,
+}
+import ./samples { known_link }
 import ./setting { Setting }
 import ./sound/footsteps
 import ./words
+
+test "the first evening in README.md goes as it's shown there"
+    with test_tabs, Speaker = FakeSpeaker {} {
+  set_time_limit(120s)
+  tab = open_tab("/#{known_link}")
+  tab.set_frame_rate(4)
+  expect tab.is_visible("Meet the Okafors")
+  expect tab.texts(css(".member strong")) == ["Nana Bea", "Ada", "Otis", "Pip"]
+  expect tab.texts(css(".member small")) == [
+    "slow, lopsided, long roll, long drag",
+    "brisk, slight hitch, short roll, light scuff",
+    "unhurried, even, clear roll, clear scuff",
+    "quick, real limp, flat-footed, no scuff",
+  ]
+
+  tab.click("Listen to Otis")
+  expect tab.is_visible("Boots on bare wood")
+  tab.click("Carpet")
+  expect tab.is_visible("Boots on carpet") and who_shows(tab) == "father"
+
+  for name in ["Nana Bea", "Ada", "Pip"] { tab.click("Listen to {name}") }
+  for name in ["On to Monday evening", "Prick up your ears"] { tab.click(name) }
+  expect tab.is_visible("Walk 1 of 12: who is it?")
+  for position, visit in visits_on(tab, :monday) {
+    give(tab, visit.right_answer())
+    if position < 11 { tab.press("n") } else { tab.click("See what you learned") }
+  }
+
+  expect tab.is_visible("You learned the rhythm.") and tab.is_visible("No stranger got past you.")
+}
 
 test "the dog dozes until someone is called, and then listens to them"
     with test_tabs, Speaker = FakeSpeaker {} {

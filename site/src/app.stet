@@ -60,9 +60,6 @@ claim never uses Storage.set except [saved.save, stage.show_sound]
 // Every walk that's heard goes through stage.play, and so has its claims.
 claim never uses footsteps.render except [stage.play]
 
-// Only Family is open until the whole family has been met.
-tested claim screens.current == :meet or saved.game.has_met_everyone()
-
 view Page() {
   <div class="app dark" on.keydown={keys.press(event)}>
     <header class="masthead"><h1>"Footsteps on the Stairs"</h1><ScreenTabs/></header>

@@ -65,6 +65,9 @@ pub fn read_again() { @slot.read_again() }
 
 fn catch_up() { screens.catch_up(@game) }
 
+// Whatever the game changes to, only Family is open until the whole family has been met.
+tested claim screens.current == :meet or @game.has_met_everyone()
+
 // For copying a link. It sees that the family on the screen will outlast a reload, and returns it.
 // If this tab has missed another's game, that one is now on the screen.
 pub fn keep_family() -> Household {
